@@ -1,0 +1,23 @@
+// What an observer says about a signal. Times are exact decimals, so rounding never decides whether
+// two reports agree.
+import json { Json }
+
+pub type Days = Decimal(9)
+
+// This covers 1858 to 2132, and so refuses the shortened dates that missions use, such as BTJD.
+pub type JulianDate = Days where 2_400_000 <= it <= 2_500_000
+pub type Period = Days where 0 < it <= 100_000
+pub type Uncertainty = Days where 0 <= it <= 100_000
+
+// Each uncertainty is a hard bound, on both sides of its value.
+pub data Rhythm {
+  period: Period,
+  period_uncertainty: Uncertainty,
+  dip_time: JulianDate,
+  dip_time_uncertainty: Uncertainty,
+} where period_uncertainty < period, "period_uncertainty must be less than period"
+
+pub Rhythm is Json, Ordered
+
+pub fn Rhythm.shortest_period(self) -> Days { @period - @period_uncertainty }
+pub fn Rhythm.longest_period(self) -> Days { @period + @period_uncertainty }
