@@ -1,0 +1,111 @@
+// Links between rhythms, at the simplest ratio at which they agree.
+import ./agreement { Beat, Ratio, Term, beats_apart, can_be_apart, explains, fits_period }
+import ./rhythm { Rhythm }
+
+// The timing is ambiguous if the dips are too far apart, or too vague, to count the beats between
+// them. It then agrees, but is weak evidence.
+pub data Link { ratio: Ratio, is_timing_ambiguous: Bool }
+
+// The same link, as the other report sees it.
+pub fn Link.reversed(self) -> Link {
+  Link { ..self, ratio: Ratio { first: @ratio.second, second: @ratio.first } }
+}
+
+pub spec fn agree_at(a: Rhythm, b: Rhythm, ratio: Ratio) -> Bool {
+  any beats: Int { can_be_apart(beats, a, b, ratio) }
+}
+
+// At 2:2, dips that alternate would share a beat and yet never coincide. In lowest terms they do.
+pub spec fn is_in_lowest_terms(ratio: Ratio) -> Bool {
+  every factor in 2..=4 { ratio.first % factor != 0 or ratio.second % factor != 0 }
+}
+
+pub spec fn never_agree(a: Rhythm, b: Rhythm) -> Bool {
+  every ratio: Ratio { not (is_in_lowest_terms(ratio) and agree_at(a, b, ratio)) }
+}
+
+spec fn periods_allow(a: Rhythm, b: Rhythm, ratio: Ratio) -> Bool {
+  (a.period.units * ratio.second - b.period.units * ratio.first).abs()
+    <= a.period_uncertainty.units * ratio.second + b.period_uncertainty.units * ratio.first
+}
+
+// The ratio is that of a's period to b's.
+pub fn between(a: Rhythm, b: Rhythm) -> Link? {
+  claim if result is some(link) {
+    is_in_lowest_terms(link.ratio) and agree_at(a, b, link.ratio)
+  }
+
+  claim if result is none { never_agree(a, b) }
+
+  // Nobody is told a ratio that the two periods contradict.
+  claim if result is some(link) { periods_allow(a, b, link.ratio) }
+
+  // Vague rhythms may agree at both 2:3 and 3:2. Always searching from the lesser one means that
+  // both sides get the same answer.
+  if a <= b { simplest(a, b) } else { simplest(b, a)?.reversed() }
+}
+
+// Every ratio in lowest terms, simplest first.
+const ratios: [(Term, Term); 11] = [
+  (1, 1),
+  (1, 2),
+  (2, 1),
+  (1, 3),
+  (3, 1),
+  (2, 3),
+  (3, 2),
+  (1, 4),
+  (4, 1),
+  (3, 4),
+  (4, 3),
+]
+
+fn simplest(a: Rhythm, b: Rhythm) -> Link? {
+  claim if result is some(link) {
+    is_in_lowest_terms(link.ratio) and agree_at(a, b, link.ratio)
+  }
+
+  claim if result is none { never_agree(a, b) }
+  claim if result is some(link) { periods_allow(a, b, link.ratio) }
+  claim if a == b { result?.ratio == Ratio { first: 1, second: 1 } }
+
+  for (first, second) in ratios {
+    ratio = Ratio { first, second }
+    if beats_apart(a, b, ratio) is some(beats) {
+      return Link { ratio, is_timing_ambiguous: beats.low < beats.high }
+    }
+  }
+
+  none
+}
+
+pub proof fn both_sides_see_the_same_link(a: Rhythm, b: Rhythm) {
+  claim between(b, a) == between(a, b)?.reversed()
+}
+
+// A planet that dims its star at `epoch`, and every `period` before and after.
+pub spec data Planet { period: Int, epoch: Int }
+
+// The observer took `multiple` orbits for one, and timed the dip of orbit number `orbit`.
+pub spec fn is_honest(rhythm: Rhythm, planet: Planet, multiple: Int, orbit: Int) -> Bool {
+  (multiple * planet.period - rhythm.period.units).abs() <= rhythm.period_uncertainty.units
+    and (planet.epoch + orbit * planet.period - rhythm.dip_time.units).abs()
+      <= rhythm.dip_time_uncertainty.units
+}
+
+// Two observers of one planet always find each other, whichever of its dips they saw.
+pub proof fn honest_reports_are_linked(
+  planet: Planet,
+  a: Rhythm,
+  b: Rhythm,
+  ratio: Ratio,
+  a_orbit: Int,
+  b_orbit: Int,
+) {
+  require is_in_lowest_terms(ratio)
+  require is_honest(a, planet, ratio.first, a_orbit) and is_honest(b, planet, ratio.second, b_orbit)
+  claim between(a, b) is not none
+
+  prove explains(Beat { length: planet.period, parts: 1 }, (a_orbit - b_orbit).abs(), a, b, ratio)
+  prove can_be_apart((a_orbit - b_orbit).abs(), a, b, ratio)
+}
