@@ -18,7 +18,10 @@ fn set_up_member(name: Str) -> Customer {
 
 test "each route keeps members apart, except for what the board shares" with scenarios {
   set_time_limit(5m)
-  access_test.run(with_server, set_up_member)
+  access_test.run(with_server, set_up_member, [
+    :shared_reply("GET /stars"),
+    :shared_input("GET /stars/:id", "id"),
+  ])
 }
 
 test "no sequence of requests breaks a rule" (seed: request_search.Seed) with scenarios {

@@ -3,10 +3,16 @@ import error
 import json { Json }
 import server/http { Created, Reply, Request, Response, SignedIn }
 import server/verbs { Verbs }
+import ./pages { Page, PageSize }
 import ./sky { Position }
-import ./state { database, Star, StarName }
+import ./state { database, name_key, Star, StarName }
 
-pub fn add_routes(edit router: http.Router<Text>) { router.write("POST /stars", create) }
+pub fn add_routes(edit router: http.Router<Text>) {
+  router.write("POST /stars", create)
+  router.read("GET /stars", list)
+  router.read("GET /stars/:id", show)
+  router.write("PUT /stars/:id/position", correct_position)
+}
 
 pub data StarView { id: Text, name: Text, position: Position }
 pub StarView is Json
@@ -27,5 +33,36 @@ fn create(caller: SignedIn<Text>, request: Request, new: NewStar) -> Response {
 
     state.stars.insert(id, star)
     Created(StarView(id, star)).respond()
+  })
+}
+
+data Search is http.Query { name: Text = "", from: Text = "", limit: PageSize = pages.usual_size }
+
+fn list(_: SignedIn<Text>, request: Request, search: Search) -> Page<StarView> {
+  database.read(request, state => {
+    matches = state.stars.all_by(it => it.name).with_prefix(name_key(search.name))
+    pages.of(matches.page(search.from, search.limit, (id, star) => StarView(id, star)))
+  })
+}
+
+fn show(_: SignedIn<Text>, id: Str) -> StarView {
+  StarView(id, error.found(database.state().stars.get(id)))
+}
+
+fn correct_position(
+  caller: SignedIn<Text>,
+  request: Request,
+  id: Str,
+  position: Position,
+) -> Response {
+  database.write(request, caller, (state, tx) => {
+    star = error.found(state.stars.get(id))
+    if not star.may_be_corrected_by(tx.user_id) {
+      fail error.forbidden("only a star's keeper can correct it")
+    }
+
+    corrected = Star { ..star, position, keeper: tx.user_id }
+    state.stars.put(id, corrected)
+    http.json_of(200, StarView(id, corrected))
   })
 }

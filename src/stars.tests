@@ -20,3 +20,33 @@ test "a star needs a member, a name and a place on the sky" {
     expect ann.post("/stars", `{"name":"Vega","position":{"ra":0,"dec":-90.1}}`).status() == 400
   })
 }
+
+test "stars are found by the start of their name, a page at a time" {
+  with_server(() => {
+    ann = sign_up("ann")
+    for name in ["TIC 2", "Vega", "TIC 1"] { expect post_star(ann, name).status() == 201 }
+
+    first = ann.get("/stars?name=tic&limit=1")
+    expect first.text_at("items.0.name") == "TIC 1"
+    rest = ann.get("/stars?name=tic&from={first.text_at("next")}")
+    expect rest.int_at("items.size") == 1 and rest.text_at("items.0.name") == "TIC 2"
+    expect rest.json_at("next") == "null"
+    expect ann.get("/stars").int_at("items.size") == 3
+    expect ann.get("/stars/nothing").status() == 404
+  })
+}
+
+test "a position is corrected by the star's keeper, or by a new one once they've left" {
+  with_server(() => {
+    (ann, bo, cy) = (sign_up("ann"), sign_up("bo"), sign_up("cy"))
+    path = "/stars/{post_star(ann, "Vega").text_at("id")}"
+    expect bo.put("{path}/position", `{"ra":1,"dec":1}`).status() == 403
+    expect ann.put("{path}/position", `{"ra":2,"dec":2}`).status() == 200
+    expect bo.get(path).json_at("position.ra") == "2.000000000"
+
+    expect ann.delete("/me").status() == 204
+    scenarios.wait(1m)
+    expect bo.put("{path}/position", `{"ra":3,"dec":3}`).status() == 200
+    expect cy.put("{path}/position", `{"ra":4,"dec":4}`).status() == 403
+  })
+}

@@ -11,6 +11,8 @@ pub type StarName = Text
 // since other members post about it.
 pub data Star { name: StarName, position: Position, keeper: Text? }
 
+pub fn Star.may_be_corrected_by(self, member: Str) -> Bool { @keeper is none or @keeper == member }
+
 // Catalog names are spelled loosely, so "TIC 123" and "tic123" have the same key. Signs and dots
 // count, since "BD+20 307" and "BD-20 307" are different stars.
 pub fn name_key(name: Str) -> Text { unicode.name_key(name).replace(" ", "") }
@@ -55,6 +57,10 @@ fn star_rules(before: State, after: State, edit tx: Tx) {
 
   kept_stars_stay = tx.keeps_rule("a star is never removed or renamed", stars_stay)
   proved require kept_stars_stay
+
+  only_keeper = after.stars.all_old_rows(before.stars, star => star.may_be_corrected_by(tx.user_id))
+  kept_only_keeper = tx.keeps_rule("only its keeper can change a star that has one", only_keeper)
+  proved require kept_only_keeper
 
   tx.guard_rule(
     "a member keeps a limited number of stars",

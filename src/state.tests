@@ -30,6 +30,11 @@ test "a star is never removed or renamed" {
   })
 }
 
+test "only its keeper can change a star that has one" {
+  expect is_allowed("ann", state => add_star(edit state, "vega", "bo"))
+  expect not is_allowed("bo", state => add_star(edit state, "vega", "bo"))
+}
+
 test "a member keeps at most 2,000 stars" {
   expect is_allowed("bo", state => for i in 0..2_000 { add_star(edit state, "{i}", "bo") })
   expect not is_allowed("bo", state => for i in 0..2_001 { add_star(edit state, "{i}", "bo") })
