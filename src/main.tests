@@ -1,8 +1,10 @@
 // Tests of the server as a whole. Each feature's own scenes are beside its routes.
+import tasks
 import server/access_test { Customer }
 import server/request_search
-import server/scenarios { TestClient, anonymous, as_user, day, wait }
-import ./scenes { post_star, sign_up, with_server }
+import server/scenarios { Reply, TestClient, anonymous, as_user, day, wait }
+import ./samples { rhythm_of }
+import ./scenes { add_report, add_star, post_report, sign_up, with_server }
 
 fn log_in(name: Str) -> TestClient {
   as_user(name)
@@ -12,7 +14,8 @@ fn log_in(name: Str) -> TestClient {
 // The next two tests find each route by themselves, and copy the requests that are sent here.
 fn set_up_member(name: Str) -> Customer {
   (member, spare) = (sign_up(name), log_in(name))
-  _ = post_star(member, "Star of {name}")
+  star = add_star(member, "Star of {name}")
+  _ = add_report(member, star, period: 10, day: 0)
   Customer { people: [member], leavers: [(spare, spare.new_request("POST", "/logout", ""))] }
 }
 
@@ -21,11 +24,37 @@ test "each route keeps members apart, except for what the board shares" with sce
   access_test.run(with_server, set_up_member, [
     :shared_reply("GET /stars"),
     :shared_input("GET /stars/:id", "id"),
+    :shared_input("POST /stars/:id/reports", "id"),
+    :shared_input("GET /reports/:id", "id"),
   ])
 }
 
 test "no sequence of requests breaks a rule" (seed: request_search.Seed) with scenarios {
   request_search.run(with_server, seed, set_up_member)
+}
+
+fn report_once(client: TestClient, star: Str, key: Int) -> Reply {
+  post_report(client.with_header("idempotency-key", "key-{key}"), star, rhythm_of((10, 0), (0, 0)))
+}
+
+test "whatever fails, an accepted report is kept and a retry doesn't save it twice" with scenarios {
+  with_server(() => {
+    ann = sign_up("ann")
+    star = add_star(ann, "Vega")
+    replies = simulate(() => tasks.map_index(3, key => report_once(ann, star, key)))
+
+    // A call that was cut off has no status.
+    for reply in replies {
+      if reply.end is :status(201) {
+        expect ann.get("/reports/{reply.text_at("id")}").status() == 200
+      }
+    }
+
+    retries = tasks.map_index(3, key => report_once(ann, star, key))
+    for reply in retries {
+      expect ann.get("/reports/{reply.text_at("id")}").int_at("links.size") == 2
+    }
+  })
 }
 
 test "an old session needs the password to delete the account" with scenarios {

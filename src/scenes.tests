@@ -2,6 +2,8 @@
 import json
 import server/scenarios { Reply, TestClient, anonymous, as_user }
 import ./main
+import ./rhythm { Days, Period, Rhythm }
+import ./samples { rhythm_of }
 import ./sky { Declination, Position, RightAscension }
 
 pub fn with_server(scene: fn()) { scenarios.run(main.main, scene) }
@@ -20,4 +22,22 @@ pub fn post_star(
     "/stars",
     json.object().put("name", name).put("position", Position { ra, dec }).finish(),
   )
+}
+
+// This and the other steps that begin with `add_` return the new id.
+pub fn add_star(
+  client: TestClient,
+  name: Str,
+  ra: RightAscension = 10,
+  dec: Declination = 20,
+) -> Text {
+  post_star(client, name, ra, dec).text_at("id")
+}
+
+pub fn post_report(client: TestClient, star: Str, reported: Rhythm) -> Reply {
+  client.post("/stars/{star}/reports", json.encode(reported))
+}
+
+pub fn add_report(client: TestClient, star: Str, period: Period, day: Days) -> Text {
+  post_report(client, star, rhythm_of((period, 0.001), (day, 0.01))).text_at("id")
 }

@@ -2,6 +2,8 @@
 import unicode
 import server/saved_state { Tx }
 import server/store
+import ./posts { Posts }
+import ./rhythm { Rhythm }
 import ./sky { Position }
 
 pub type StarName = Text
@@ -26,14 +28,20 @@ pub StarIndexes is store.Indexes<Text, Star> {
   }
 }
 
-pub type State { pub stars: store.Table<Text, Star, store.InMemory, StarIndexes> = store.Table() }
+// Only what members posted is stored. Links are worked out as they're read, so none can be stale.
+pub type State {
+  pub stars: store.Table<Text, Star, store.InMemory, StarIndexes> = store.Table(),
+  pub reports: Posts<Rhythm> = store.Table(),
+}
+
 pub State is store.Tables
 
 pub const database = saved_state.Database<State>.new()
 
 // The library calls this as the member who is leaving.
 pub fn State.remove_member(edit self, edit tx: Tx, _member_id: Str) {
-  State { stars: _ } = self  // A new table won't compile until it's listed here.
+  State { stars: _, reports: _ } = self  // A new table won't compile until it's listed here.
+  posts.withdraw_all(edit @reports, tx)
   for id in @stars.all_with_key(it => it.keeper, tx.user_id).keys() {
     _ = @stars.update(id, star => { star.keeper = none })
   }
@@ -43,8 +51,9 @@ pub State is saved_state.Stored {
   keeps_members = true
 
   fn rules(before: State, after: State, edit tx: Tx) {
-    State { stars: _ } = after  // A new table won't compile until it's listed here.
+    State { stars: _, reports } = after  // A new table won't compile until it's listed here.
     star_rules(before, after, edit tx)
+    post_rules(before.reports, reports, after, edit tx)
   }
 }
 
@@ -66,5 +75,36 @@ fn star_rules(before: State, after: State, edit tx: Tx) {
     "a member keeps a limited number of stars",
     after.stars.count_by(it => it.keeper, tx.user_id) <= max_stars_per_keeper,
     message: "You keep too many stars.",
+  )
+}
+
+fn post_rules<T: Copy + Owned + Equal>(
+  before: Posts<T>,
+  after: Posts<T>,
+  state: State,
+  edit tx: Tx,
+) {
+  only_author = after.all_old_rows(before, post => post.author == tx.user_id)
+    and after.all_new_values(before, post => post.author, author => author == tx.user_id)
+  kept_only_author = tx.keeps_rule("only its author can make or withdraw a post", only_author)
+  proved require kept_only_author
+
+  is_unedited =
+    after.all_changes(before, (_, old_post, new_post) => old_post is none or new_post is none)
+  kept_is_unedited = tx.keeps_rule("a post is never edited", is_unedited)
+  proved require kept_is_unedited
+
+  star_exists = after.all_new_values(before, post => post.star, star => state.stars.has(star))
+  kept_star_exists = tx.keeps_rule("a post is about a star on the board", star_exists)
+  proved require kept_star_exists
+
+  tx.guard_rule(
+    "posts are limited",
+    after.all_new_values(
+      before,
+      post => post.star,
+      star => posts.is_within_limits(after, tx.user_id, star),
+    ),
+    message: "You, or this star, have too many posts of this kind.",
   )
 }

@@ -1,6 +1,9 @@
 // These tests break each rule in `State.rules` on purpose. The routes never do, so nothing else
 // would notice if a rule were weakened or removed.
 
+import ./posts { Post }
+import ./samples { rhythm_of }
+
 // Returns whether the rules let `user_id` make this edit to `sample_state()`.
 fn is_allowed(user_id: Str, make_edit: fn(edit State)) -> Bool {
   before = sample_state()
@@ -13,7 +16,13 @@ fn is_allowed(user_id: Str, make_edit: fn(edit State)) -> Bool {
 fn sample_state() -> State {
   var state = State {}
   add_star(edit state, "vega", "ann")
+  state.reports.put("hers", report("ann", "vega"))
   state
+}
+
+fn report(author: Str, star: Str) -> Post<Rhythm> {
+  content = rhythm_of((10, 0), (0, 0))
+  Post { star, author, author_name: author, posted_at: Moment.epoch(), content }
 }
 
 fn add_star(edit state: State, name: Str, keeper: Str) {
@@ -40,10 +49,45 @@ test "a member keeps at most 2,000 stars" {
   expect not is_allowed("bo", state => for i in 0..2_001 { add_star(edit state, "{i}", "bo") })
 }
 
-test "a star stays when its keeper leaves" {
+test "only its author can make or withdraw a post" {
+  expect is_allowed("ann", state => state.reports.remove("hers"))
+  expect not is_allowed("bo", state => state.reports.remove("hers"))
+  expect is_allowed("bo", state => state.reports.put("new", report("bo", "vega")))
+  expect not is_allowed("bo", state => state.reports.put("new", report("ann", "vega")))
+}
+
+test "a post is never edited" {
+  edited = Post { ..report("ann", "vega"), content: rhythm_of((5, 0), (0, 0)) }
+  expect not is_allowed("ann", state => state.reports.put("hers", edited))
+}
+
+test "a post is about a star on the board" {
+  expect not is_allowed("ann", state => state.reports.put("new", report("ann", "nothing")))
+}
+
+test "a star has at most 500 posts, and a member 50 on one star and 2,000 in all" {
+  var by_many = State {}, by_one = State {}, spread = State {}
+  for count in 1..=2_001 {
+    by_many.reports.put("{count}", report("{count}", "vega"))
+    by_one.reports.put("{count}", report("bo", "vega"))
+    spread.reports.put("{count}", report("bo", "{count}"))
+    expect posts.is_within_limits(by_many.reports, "bo", "vega") == (count <= 500)
+    expect posts.is_within_limits(by_one.reports, "bo", "vega") == (count <= 50)
+    expect posts.is_within_limits(spread.reports, "bo", "vega") == (count <= 2_000)
+  }
+
+  expect not is_allowed(
+    "bo",
+    state => for i in 0..51 { state.reports.put("{i}", report("bo", "vega")) },
+  )
+}
+
+test "a member who leaves takes their posts, and their stars stay" {
   var state = sample_state(), tx = saved_state.fake_tx("ann", Moment.epoch())
   add_star(edit state, "deneb", "bo")
+  state.reports.put("his", report("bo", "vega"))
   state.remove_member(edit tx, "ann")
+  expect state.reports.all().keys() == ["his"]
   expect state.stars.get("vega") is some(star) and star.keeper is none
   expect state.stars.get("deneb")?.keeper == "bo"
 }

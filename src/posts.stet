@@ -1,0 +1,51 @@
+// What every kind of post has in common: a star, an author and limits on how many there are.
+import error
+import server/saved_state { Tx }
+import server/store
+
+// Members can't change their names, so a post keeps its author's.
+pub data Post<T> { star: Text, author: Text, author_name: Text, posted_at: Moment, content: T }
+
+pub data PostIndexes<T> {
+  star: store.Index<Text>,
+  author: store.Index<Text>,
+  author_and_star: store.Index<(Text, Text)>,
+}
+
+pub PostIndexes<T: Copy + Owned> is store.Indexes<Text, Post<T>> {
+  fn add_keys(edit self, _id: Text, post: Post<T>) {
+    @star.add(post.star)
+    @author.add(post.author)
+    @author_and_star.add((post.author, post.star))
+  }
+}
+
+// Ids sort in the order of posting.
+pub type Posts<T: Copy + Owned> = store.Table<Text, Post<T>, store.InMemory, PostIndexes<T>>
+
+pub fn new<T: Owned>(tx: Tx, star: Str, take content: T) -> Post<T> {
+  author = tx.members.get(tx.user_id) else panic("a post is made by a signed-in member")
+  Post { star, author: tx.user_id, author_name: author.name, posted_at: tx.now, content }
+}
+
+pub fn withdraw<T: Copy + Owned>(edit posts: Posts<T>, tx: Tx, id: Str) {
+  post = error.found(posts.get(id))
+  if post.author != tx.user_id { fail error.forbidden("only its author can withdraw a post") }
+  posts.remove(id)
+}
+
+pub fn withdraw_all<T: Copy + Owned>(edit posts: Posts<T>, tx: Tx) {
+  for id in posts.all_with_key(it => it.author, tx.user_id).keys() { posts.remove(id) }
+}
+
+// A star's posts are compared in pairs whenever it's read, which is why they're limited. One
+// member's share of them is limited so that they can't shut the others out.
+const max_per_star = 500
+const max_per_author_and_star = 50
+const max_per_author = 2_000
+
+pub fn is_within_limits<T: Copy + Owned>(posts: Posts<T>, author: Str, star: Str) -> Bool {
+  posts.count_by(it => it.star, star) <= max_per_star
+    and posts.count_by(it => it.author_and_star, (author, star)) <= max_per_author_and_star
+    and posts.count_by(it => it.author, author) <= max_per_author
+}
