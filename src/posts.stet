@@ -49,3 +49,13 @@ pub fn is_within_limits<T: Copy + Owned>(posts: Posts<T>, author: Str, star: Str
     and posts.count_by(it => it.author_and_star, (author, star)) <= max_per_author_and_star
     and posts.count_by(it => it.author, author) <= max_per_author
 }
+
+// A post as the readers of its star see it.
+pub data Entry<T> { id: Text, author_name: Text, posted_at: Moment, content: T }
+
+// The oldest is first.
+pub fn on_star<T: Copy + Owned>(posts: Posts<T>, star: Str) -> List<Entry<T>> {
+  posts.all_with_key(it => it.star, star).to_list().map(((id, post)) => {
+    Entry { id, author_name: post.author_name, posted_at: post.posted_at, content: post.content }
+  })
+}
