@@ -13,11 +13,13 @@ import ./accounts
 import ./reports
 import ./stars
 import ./state { database }
+import ./threads
 
 fn add_routes(edit router: http.Router<Text>) {
   accounts.add_routes(edit router)
   stars.add_routes(edit router)
   reports.add_routes(edit router)
+  threads.add_routes(edit router)
   router.health("/healthz", () => true)
 }
 

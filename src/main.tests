@@ -26,6 +26,8 @@ test "each route keeps members apart, except for what the board shares" with sce
     :shared_input("GET /stars/:id", "id"),
     :shared_input("POST /stars/:id/reports", "id"),
     :shared_input("GET /reports/:id", "id"),
+    :shared_input("GET /stars/:id/threads", "id"),
+    :shared_input("GET /threads/:id", "id"),
   ])
 }
 

@@ -1,0 +1,91 @@
+// The routes for threads. A thread is all that the board knows about one signal.
+import error
+import json { Json }
+import server/http { Request, SignedIn }
+import server/verbs { Verbs }
+import ./link
+import ./pages { Page }
+import ./posts
+import ./reports { LinkView }
+import ./rhythm { Rhythm }
+import ./signals { Report }
+import ./stars { StarView }
+import ./state { database, State }
+
+pub fn add_routes(edit router: http.Router<Text>) {
+  router.read("GET /stars/:id/threads", list)
+  router.read("GET /threads/:id", show)
+}
+
+// Its id is that of its earliest report.
+pub data Thread { id: Text, star: StarView, reports: List<ThreadReport> }
+pub Thread is Json
+
+// `link` says why the report is here. It's to one further up, so the first has none.
+pub data ThreadReport { id: Text, author: Text, posted_at: Moment, rhythm: Rhythm, link: LinkView? }
+
+fn list(_: SignedIn<Text>, request: Request, id: Str, wanted: pages.Wanted) -> Page<Thread> {
+  database.read(request, state => {
+    if not state.stars.has(id) { fail error.not_found() }
+    found = on_star(state, id, after: wanted.from, limit: wanted.limit + 1)
+    pages.first(found, wanted.limit, thread => thread.id)
+  })
+}
+
+// Any report's id leads to its thread, so an address still works after two threads have merged.
+fn show(_: SignedIn<Text>, request: Request, id: Str) -> Thread {
+  database.read(request, state => {
+    star = error.found(state.reports.get(id)).star
+    on_its_star = signals_on(state, star)
+    signal = on_its_star.first_where(each => each.any(report => report.id == id))
+      else panic("every report is in a signal")
+    Evidence(state, star).thread(signal)
+  })
+}
+
+// Returns the star's threads whose ids come after `after`, oldest first.
+pub fn on_star(state: State, star: Str, after: Str, limit: Size) -> List<Thread> {
+  wanted = signals_on(state, star).filter(signal => signal[0].id > after)
+  evidence = Evidence(state, star)
+  wanted.first_items(limit).map(signal => evidence.thread(signal))
+}
+
+fn signals_on(state: State, star: Str) -> List<List<Report>> {
+  signals.group(posts.on_star(state.reports, star))
+}
+
+// What all the threads of one star draw on.
+type Evidence { star: StarView }
+
+fn Evidence.new(state: State, star_id: Str) -> Evidence {
+  star = state.stars.get(star_id) else panic("a star is never removed")
+  Evidence { star: StarView(star_id, star) }
+}
+
+fn Evidence.thread(self, signal: [Report]) -> Thread {
+  Thread {
+    id: signal[0].id,
+    star: @star,
+    reports: List.filled_by(signal.size, at => ThreadReport(signal[at], above: signal[..at])),
+  }
+}
+
+fn ThreadReport.new(report: Report, above: [Report]) -> ThreadReport {
+  ThreadReport {
+    id: report.id,
+    author: report.author_name,
+    posted_at: report.posted_at,
+    rhythm: report.content,
+    link: first_link(report, above),
+  }
+}
+
+fn first_link(report: Report, others: [Report]) -> LinkView? {
+  for other in others {
+    if link.between(report.content, other.content) is some(found) {
+      return LinkView(other.id, found)
+    }
+  }
+
+  none
+}
