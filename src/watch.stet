@@ -1,0 +1,68 @@
+// What a watch that saw no dip says about a rhythm.
+import json { Json }
+import ./rhythm { Days, JulianDate, Rhythm }
+
+// The star was observed without a break, from `start` through `end`.
+pub data Watch { start: JulianDate, end: JulianDate } where start < end, "start must be before end"
+pub Watch is Json
+
+// When a dip is due, `cycle` periods after the reported one. Earlier dips have negative cycles.
+pub data Window { cycle: Int, start: Days, end: Days }
+
+spec fn predicted(rhythm: Rhythm, cycle: Int) -> Int {
+  rhythm.dip_time.units + cycle * rhythm.period.units
+}
+
+spec fn margin(rhythm: Rhythm, cycle: Int) -> Int {
+  rhythm.dip_time_uncertainty.units + cycle.abs() * rhythm.period_uncertainty.units
+}
+
+spec fn Watch.covers(self, rhythm: Rhythm, cycle: Int) -> Bool {
+  @start.units <= predicted(rhythm, cycle) - margin(rhythm, cycle)
+    and predicted(rhythm, cycle) + margin(rhythm, cycle) <= @end.units
+}
+
+// Returns the first window that the watch covered whole, and that so rules out the rhythm's period.
+pub fn Watch.covered_window(self, rhythm: Rhythm) -> Window? {
+  claim if result is some(window) {
+    @covers(rhythm, window.cycle)
+      and window.start.units == predicted(rhythm, window.cycle) - margin(rhythm, window.cycle)
+      and window.end.units == predicted(rhythm, window.cycle) + margin(rhythm, window.cycle)
+  }
+
+  claim if result is none {
+    every cycle: Int { not @covers(rhythm, cycle) }
+  }
+
+  // Going forward from the reported dip, the shortest period gives a window's start and the longest
+  // its end. Going back, it's the other way around.
+  (shortest, longest) = (rhythm.shortest_period().units, rhythm.longest_period().units)
+  to_start = (@start - rhythm.dip_time + rhythm.dip_time_uncertainty).units
+  to_end = (@end - rhythm.dip_time - rhythm.dip_time_uncertainty).units
+  first_to_start_inside = to_start.ceil_div(if to_start > 0 { shortest } else { longest })
+  last_to_end_inside = to_end.floor_div(if to_end > 0 { longest } else { shortest })
+  if first_to_start_inside > last_to_end_inside { return none }
+
+  Window(rhythm, first_to_start_inside)
+}
+
+fn Window.new(rhythm: Rhythm, cycle: Int) -> Window {
+  middle = rhythm.dip_time + rhythm.period * cycle
+  half_width = rhythm.dip_time_uncertainty + rhythm.period_uncertainty * cycle.abs()
+  Window { cycle, start: middle - half_width, end: middle + half_width }
+}
+
+// A real planet is never ruled out by someone who watched between its dips. Whatever its true
+// period and timing are, within the uncertainties, it would have dipped during the watch.
+pub proof fn a_real_planet_would_have_dipped(
+  watch: Watch,
+  rhythm: Rhythm,
+  true_period: Int,
+  true_dip_time: Int,
+) {
+  require (true_period - rhythm.period.units).abs() <= rhythm.period_uncertainty.units
+  require (true_dip_time - rhythm.dip_time.units).abs() <= rhythm.dip_time_uncertainty.units
+  claim if watch.covered_window(rhythm) is some(window) {
+    watch.start.units <= true_dip_time + window.cycle * true_period <= watch.end.units
+  }
+}
