@@ -10,6 +10,7 @@ import server/http
 import server/members
 import server/saved_state
 import ./accounts
+import ./no_dips
 import ./reports
 import ./stars
 import ./state { database }
@@ -19,6 +20,7 @@ fn add_routes(edit router: http.Router<Text>) {
   accounts.add_routes(edit router)
   stars.add_routes(edit router)
   reports.add_routes(edit router)
+  no_dips.add_routes(edit router)
   threads.add_routes(edit router)
   router.health("/healthz", () => true)
 }

@@ -4,7 +4,7 @@ import server/access_test { Customer }
 import server/request_search
 import server/scenarios { Reply, TestClient, anonymous, as_user, day, wait }
 import ./samples { rhythm_of }
-import ./scenes { add_report, add_star, post_report, sign_up, with_server }
+import ./scenes { add_no_dip, add_report, add_star, post_report, sign_up, with_server }
 
 fn log_in(name: Str) -> TestClient {
   as_user(name)
@@ -16,6 +16,7 @@ fn set_up_member(name: Str) -> Customer {
   (member, spare) = (sign_up(name), log_in(name))
   star = add_star(member, "Star of {name}")
   _ = add_report(member, star, period: 10, day: 0)
+  _ = add_no_dip(member, star, 9, 11)
   Customer { people: [member], leavers: [(spare, spare.new_request("POST", "/logout", ""))] }
 }
 
@@ -26,6 +27,8 @@ test "each route keeps members apart, except for what the board shares" with sce
     :shared_input("GET /stars/:id", "id"),
     :shared_input("POST /stars/:id/reports", "id"),
     :shared_input("GET /reports/:id", "id"),
+    :shared_input("POST /stars/:id/no-dips", "id"),
+    :shared_input("GET /stars/:id/no-dips", "id"),
     :shared_input("GET /stars/:id/threads", "id"),
     :shared_input("GET /threads/:id", "id"),
   ])

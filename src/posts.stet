@@ -53,9 +53,11 @@ pub fn is_within_limits<T: Copy + Owned>(posts: Posts<T>, author: Str, star: Str
 // A post as the readers of its star see it.
 pub data Entry<T> { id: Text, author_name: Text, posted_at: Moment, content: T }
 
+pub fn entry<T: Copy + Owned>(id: Str, post: Post<T>) -> Entry<T> {
+  Entry { id, author_name: post.author_name, posted_at: post.posted_at, content: post.content }
+}
+
 // The oldest is first.
 pub fn on_star<T: Copy + Owned>(posts: Posts<T>, star: Str) -> List<Entry<T>> {
-  posts.all_with_key(it => it.star, star).to_list().map(((id, post)) => {
-    Entry { id, author_name: post.author_name, posted_at: post.posted_at, content: post.content }
-  })
+  posts.all_with_key(it => it.star, star).map(row => entry(row.key(), row.value()))
 }

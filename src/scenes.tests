@@ -3,8 +3,9 @@ import json
 import server/scenarios { Reply, TestClient, anonymous, as_user }
 import ./main
 import ./rhythm { Days, Period, Rhythm }
-import ./samples { rhythm_of }
+import ./samples { on_day, rhythm_of }
 import ./sky { Declination, Position, RightAscension }
+import ./watch { Watch }
 
 pub fn with_server(scene: fn()) { scenarios.run(main.main, scene) }
 
@@ -40,4 +41,9 @@ pub fn post_report(client: TestClient, star: Str, reported: Rhythm) -> Reply {
 
 pub fn add_report(client: TestClient, star: Str, period: Period, day: Days) -> Text {
   post_report(client, star, rhythm_of((period, 0.001), (day, 0.01))).text_at("id")
+}
+
+pub fn add_no_dip(client: TestClient, star: Str, start: Days, end: Days) -> Text {
+  watched = Watch { start: on_day(start), end: on_day(end) }
+  client.post("/stars/{star}/no-dips", json.encode(watched)).text_at("id")
 }

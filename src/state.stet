@@ -5,6 +5,7 @@ import server/store
 import ./posts { Posts }
 import ./rhythm { Rhythm }
 import ./sky { Position }
+import ./watch { Watch }
 
 pub type StarName = Text
   where it.size <= 100 and not name_key(it).is_empty(), "must be a name of at most 100 bytes"
@@ -32,6 +33,7 @@ pub StarIndexes is store.Indexes<Text, Star> {
 pub type State {
   pub stars: store.Table<Text, Star, store.InMemory, StarIndexes> = store.Table(),
   pub reports: Posts<Rhythm> = store.Table(),
+  pub no_dips: Posts<Watch> = store.Table(),
 }
 
 pub State is store.Tables
@@ -40,8 +42,10 @@ pub const database = saved_state.Database<State>.new()
 
 // The library calls this as the member who is leaving.
 pub fn State.remove_member(edit self, edit tx: Tx, _member_id: Str) {
-  State { stars: _, reports: _ } = self  // A new table won't compile until it's listed here.
+  // A new table won't compile until it's listed here.
+  State { stars: _, reports: _, no_dips: _ } = self
   posts.withdraw_all(edit @reports, tx)
+  posts.withdraw_all(edit @no_dips, tx)
   for id in @stars.all_with_key(it => it.keeper, tx.user_id).keys() {
     _ = @stars.update(id, star => { star.keeper = none })
   }
@@ -51,9 +55,11 @@ pub State is saved_state.Stored {
   keeps_members = true
 
   fn rules(before: State, after: State, edit tx: Tx) {
-    State { stars: _, reports } = after  // A new table won't compile until it's listed here.
+    // A new table won't compile until it's listed here.
+    State { stars: _, reports, no_dips } = after
     star_rules(before, after, edit tx)
     post_rules(before.reports, reports, after, edit tx)
+    post_rules(before.no_dips, no_dips, after, edit tx)
   }
 }
 

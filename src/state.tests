@@ -17,12 +17,18 @@ fn sample_state() -> State {
   var state = State {}
   add_star(edit state, "vega", "ann")
   state.reports.put("hers", report("ann", "vega"))
+  state.no_dips.put("hers", no_dip("ann"))
   state
 }
 
 fn report(author: Str, star: Str) -> Post<Rhythm> {
   content = rhythm_of((10, 0), (0, 0))
   Post { star, author, author_name: author, posted_at: Moment.epoch(), content }
+}
+
+fn no_dip(author: Str) -> Post<Watch> {
+  content = Watch { start: 2_460_000, end: 2_460_001 }
+  Post { star: "vega", author, author_name: author, posted_at: Moment.epoch(), content }
 }
 
 fn add_star(edit state: State, name: Str, keeper: Str) {
@@ -52,6 +58,7 @@ test "a member keeps at most 2,000 stars" {
 test "only its author can make or withdraw a post" {
   expect is_allowed("ann", state => state.reports.remove("hers"))
   expect not is_allowed("bo", state => state.reports.remove("hers"))
+  expect not is_allowed("bo", state => state.no_dips.remove("hers"))
   expect is_allowed("bo", state => state.reports.put("new", report("bo", "vega")))
   expect not is_allowed("bo", state => state.reports.put("new", report("ann", "vega")))
 }
@@ -87,7 +94,7 @@ test "a member who leaves takes their posts, and their stars stay" {
   add_star(edit state, "deneb", "bo")
   state.reports.put("his", report("bo", "vega"))
   state.remove_member(edit tx, "ann")
-  expect state.reports.all().keys() == ["his"]
+  expect state.reports.all().keys() == ["his"] and state.no_dips.size() == 0
   expect state.stars.get("vega") is some(star) and star.keeper is none
   expect state.stars.get("deneb")?.keeper == "bo"
 }

@@ -4,6 +4,7 @@ import json { Json }
 import server/http { Request, SignedIn }
 import server/verbs { Verbs }
 import ./link
+import ./no_dips { NoDip, NoDipView }
 import ./pages { Page }
 import ./posts
 import ./reports { LinkView }
@@ -11,18 +12,29 @@ import ./rhythm { Rhythm }
 import ./signals { Report }
 import ./stars { StarView }
 import ./state { database, State }
+import ./watch { Window }
 
 pub fn add_routes(edit router: http.Router<Text>) {
   router.read("GET /stars/:id/threads", list)
   router.read("GET /threads/:id", show)
 }
 
-// Its id is that of its earliest report.
-pub data Thread { id: Text, star: StarView, reports: List<ThreadReport> }
+// Its id is that of its earliest report. It has the no-dips that rule out any of its periods.
+pub data Thread { id: Text, star: StarView, reports: List<ThreadReport>, no_dips: List<NoDipView> }
 pub Thread is Json
 
 // `link` says why the report is here. It's to one further up, so the first has none.
-pub data ThreadReport { id: Text, author: Text, posted_at: Moment, rhythm: Rhythm, link: LinkView? }
+pub data ThreadReport {
+  id: Text,
+  author: Text,
+  posted_at: Moment,
+  rhythm: Rhythm,
+  link: LinkView?,
+  ruled_out: RuledOut?,
+}
+
+// The earliest no-dip that rules out a report's period, and the window that it covered.
+pub data RuledOut { by: Text, window: Window }
 
 fn list(_: SignedIn<Text>, request: Request, id: Str, wanted: pages.Wanted) -> Page<Thread> {
   database.read(request, state => {
@@ -55,29 +67,45 @@ fn signals_on(state: State, star: Str) -> List<List<Report>> {
 }
 
 // What all the threads of one star draw on.
-type Evidence { star: StarView }
+type Evidence { star: StarView, no_dips: List<NoDip> }
 
 fn Evidence.new(state: State, star_id: Str) -> Evidence {
   star = state.stars.get(star_id) else panic("a star is never removed")
-  Evidence { star: StarView(star_id, star) }
+  Evidence { star: StarView(star_id, star), no_dips: posts.on_star(state.no_dips, star_id) }
 }
 
 fn Evidence.thread(self, signal: [Report]) -> Thread {
+  decisive = @no_dips.filter(no_dip => signal.any(report => ruling(no_dip, report) is not none))
   Thread {
     id: signal[0].id,
     star: @star,
-    reports: List.filled_by(signal.size, at => ThreadReport(signal[at], above: signal[..at])),
+    reports: List.filled_by(signal.size, at => @report(signal[at], above: signal[..at])),
+    no_dips: decisive.map(no_dip => NoDipView(no_dip)),
   }
 }
 
-fn ThreadReport.new(report: Report, above: [Report]) -> ThreadReport {
+fn Evidence.report(self, report: Report, above: [Report]) -> ThreadReport {
   ThreadReport {
     id: report.id,
     author: report.author_name,
     posted_at: report.posted_at,
     rhythm: report.content,
     link: first_link(report, above),
+    ruled_out: first_ruling(@no_dips, report),
   }
+}
+
+fn ruling(no_dip: NoDip, report: Report) -> RuledOut? {
+  window = try no_dip.content.covered_window(report.content)
+  RuledOut { by: no_dip.id, window }
+}
+
+fn first_ruling(watches: [NoDip], report: Report) -> RuledOut? {
+  for no_dip in watches {
+    if ruling(no_dip, report) is some(found) { return found }
+  }
+
+  none
 }
 
 fn first_link(report: Report, others: [Report]) -> LinkView? {

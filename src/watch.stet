@@ -6,6 +6,16 @@ import ./rhythm { Days, JulianDate, Rhythm }
 pub data Watch { start: JulianDate, end: JulianDate } where start < end, "start must be before end"
 pub Watch is Json
 
+const unix_epoch: Days = 2_440_587.5
+
+// A barycentric date can be ten minutes ahead of UTC, and an observer's clock may be fast too.
+const clock_slack = 15m
+
+pub fn Watch.is_over(self, now: Moment) -> Bool {
+  seconds = ((@end - unix_epoch) * 86_400).to_int(:down)
+  seconds <= (now + clock_slack).seconds()
+}
+
 // When a dip is due, `cycle` periods after the reported one. Earlier dips have negative cycles.
 pub data Window { cycle: Int, start: Days, end: Days }
 

@@ -1,0 +1,60 @@
+import server/scenarios
+import ./scenes { add_no_dip, add_report, add_star, sign_up, with_server }
+
+with scenarios
+
+test "a night with no dip rules out the half period and leaves the whole" {
+  with_server(() => {
+    (ann, bo) = (sign_up("ann"), sign_up("bo"))
+    star = add_star(ann, "Vega")
+    whole = add_report(ann, star, period: 10, day: 0)
+    _ = add_report(ann, star, period: 5, day: 0)
+    night = add_no_dip(bo, star, 14.9, 15.1)
+
+    thread = ann.get("/threads/{whole}")
+    expect not thread.json_at("reports.0").contains("ruled_out")
+    expect thread.text_at("reports.1.ruled_out.by") == night
+    expect thread.json_at("reports.1.ruled_out.window")
+      == `{"cycle":3,"start":2460014.987000000,"end":2460015.013000000}`
+    expect thread.int_at("no_dips.size") == 1 and thread.text_at("no_dips.0.author") == "bo"
+  })
+}
+
+test "nothing is ruled out by parts of a window, or by a watch of another star" {
+  with_server(() => {
+    ann = sign_up("ann")
+    star = add_star(ann, "Vega")
+    report = add_report(ann, star, period: 5, day: 0)
+    _ = add_no_dip(ann, star, 14.9, 15)
+    _ = add_no_dip(ann, star, 15, 15.1)
+    _ = add_no_dip(ann, add_star(ann, "Deneb"), 14.9, 15.1)
+
+    thread = ann.get("/threads/{report}")
+    expect not thread.contains("ruled_out") and thread.int_at("no_dips.size") == 0
+    expect ann.get("/stars/{star}/no-dips").int_at("items.size") == 2
+  })
+}
+
+test "a watch counts against later reports, until its author withdraws it" {
+  with_server(() => {
+    (ann, bo) = (sign_up("ann"), sign_up("bo"))
+    star = add_star(ann, "Vega")
+    night = add_no_dip(bo, star, 14.9, 15.1)
+    report = add_report(ann, star, period: 5, day: 100)
+
+    expect ann.delete("/no-dips/{night}").status() == 403
+    expect ann.get("/threads/{report}").int_at("reports.0.ruled_out.window.cycle") == -17
+    expect bo.delete("/no-dips/{night}").status() == 204
+    expect not ann.get("/threads/{report}").contains("ruled_out")
+  })
+}
+
+test "a watch that's backward, in the future or of an unknown star is refused" {
+  with_server(() => {
+    ann = sign_up("ann")
+    path = "/stars/{add_star(ann, "Vega")}/no-dips"
+    expect ann.post(path, `{"start":2460001,"end":2460000}`).status() == 400
+    expect ann.post(path, `{"start":2460000,"end":2470000}`).status() == 400
+    expect ann.post("/stars/nothing/no-dips", `{"start":2460000,"end":2460001}`).status() == 404
+  })
+}
