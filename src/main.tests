@@ -30,7 +30,9 @@ test "each route keeps members apart, except for what the board shares" with sce
     :shared_input("POST /stars/:id/no-dips", "id"),
     :shared_input("GET /stars/:id/no-dips", "id"),
     :shared_input("GET /stars/:id/threads", "id"),
+    :shared_reply("GET /stars/:id/threads"),
     :shared_input("GET /threads/:id", "id"),
+    :shared_reply("GET /threads/:id"),
   ])
 }
 

@@ -20,11 +20,16 @@ pub fn Star.may_be_corrected_by(self, member: Str) -> Bool { @keeper is none or 
 // count, since "BD+20 307" and "BD-20 307" are different stars.
 pub fn name_key(name: Str) -> Text { unicode.name_key(name).replace(" ", "") }
 
-pub data StarIndexes { name: store.Index<Text>, keeper: store.Index<Text> }
+pub data StarIndexes {
+  name: store.Index<Text>,
+  keeper: store.Index<Text>,
+  declination: store.Index<Int>,
+}
 
 pub StarIndexes is store.Indexes<Text, Star> {
   fn add_keys(edit self, _id: Text, star: Star) {
     @name.add_unique(name_key(star.name))
+    @declination.add(star.position.dec.units)
     if star.keeper is some(keeper) { @keeper.add(keeper) }
   }
 }

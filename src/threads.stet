@@ -12,6 +12,7 @@ import ./rhythm { Rhythm }
 import ./signals { Report }
 import ./stars { StarView }
 import ./state { database, State }
+import ./stray_light { Flag, Neighbor }
 import ./watch { Window }
 
 pub fn add_routes(edit router: http.Router<Text>) {
@@ -20,7 +21,14 @@ pub fn add_routes(edit router: http.Router<Text>) {
 }
 
 // Its id is that of its earliest report. It has the no-dips that rule out any of its periods.
-pub data Thread { id: Text, star: StarView, reports: List<ThreadReport>, no_dips: List<NoDipView> }
+pub data Thread {
+  id: Text,
+  star: StarView,
+  reports: List<ThreadReport>,
+  no_dips: List<NoDipView>,
+  possible_stray_light: List<Flag>,
+}
+
 pub Thread is Json
 
 // `link` says why the report is here. It's to one further up, so the first has none.
@@ -67,11 +75,15 @@ fn signals_on(state: State, star: Str) -> List<List<Report>> {
 }
 
 // What all the threads of one star draw on.
-type Evidence { star: StarView, no_dips: List<NoDip> }
+type Evidence { star: StarView, no_dips: List<NoDip>, neighbors: List<Neighbor> }
 
 fn Evidence.new(state: State, star_id: Str) -> Evidence {
   star = state.stars.get(star_id) else panic("a star is never removed")
-  Evidence { star: StarView(star_id, star), no_dips: posts.on_star(state.no_dips, star_id) }
+  Evidence {
+    star: StarView(star_id, star),
+    no_dips: posts.on_star(state.no_dips, star_id),
+    neighbors: stray_light.neighbors(state, star_id, star.position),
+  }
 }
 
 fn Evidence.thread(self, signal: [Report]) -> Thread {
@@ -81,6 +93,7 @@ fn Evidence.thread(self, signal: [Report]) -> Thread {
     star: @star,
     reports: List.filled_by(signal.size, at => @report(signal[at], above: signal[..at])),
     no_dips: decisive.map(no_dip => NoDipView(no_dip)),
+    possible_stray_light: @neighbors.filter_map(neighbor => neighbor.flag(signal)),
   }
 }
 
