@@ -10,6 +10,7 @@ import server/http
 import server/members
 import server/saved_state
 import ./accounts
+import ./follows
 import ./no_dips
 import ./reports
 import ./stars
@@ -22,6 +23,7 @@ fn add_routes(edit router: http.Router<Text>) {
   reports.add_routes(edit router)
   no_dips.add_routes(edit router)
   threads.add_routes(edit router)
+  follows.add_routes(edit router)
   router.health("/healthz", () => true)
 }
 

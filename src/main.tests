@@ -17,6 +17,7 @@ fn set_up_member(name: Str) -> Customer {
   star = add_star(member, "Star of {name}")
   _ = add_report(member, star, period: 10, day: 0)
   _ = add_no_dip(member, star, 9, 11)
+  _ = member.put("/follows/{star}", "")
   Customer { people: [member], leavers: [(spare, spare.new_request("POST", "/logout", ""))] }
 }
 
@@ -33,6 +34,8 @@ test "each route keeps members apart, except for what the board shares" with sce
     :shared_reply("GET /stars/:id/threads"),
     :shared_input("GET /threads/:id", "id"),
     :shared_reply("GET /threads/:id"),
+    :shared_input("PUT /follows/:id", "id"),
+    :shared_reply("GET /feed"),
   ])
 }
 

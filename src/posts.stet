@@ -61,3 +61,7 @@ pub fn entry<T: Copy + Owned>(id: Str, post: Post<T>) -> Entry<T> {
 pub fn on_star<T: Copy + Owned>(posts: Posts<T>, star: Str) -> List<Entry<T>> {
   posts.all_with_key(it => it.star, star).map(row => entry(row.key(), row.value()))
 }
+
+pub fn latest_id<T: Copy + Owned>(posts: Posts<T>, star: Str) -> Text? {
+  posts.all_with_key(it => it.star, star).reversed().limit(1).keys().first()
+}

@@ -39,18 +39,23 @@ pub type State {
   pub stars: store.Table<Text, Star, store.InMemory, StarIndexes> = store.Table(),
   pub reports: Posts<Rhythm> = store.Table(),
   pub no_dips: Posts<Watch> = store.Table(),
+  pub follows: store.Table<(Text, Text), ()> = store.Table(),  // The key is a member and a star.
 }
 
 pub State is store.Tables
 
 pub const database = saved_state.Database<State>.new()
 
+// This is for an id that came from a stored row.
+pub fn State.star(self, id: Str) -> Star { @stars.get(id) else panic("a star is never removed") }
+
 // The library calls this as the member who is leaving.
 pub fn State.remove_member(edit self, edit tx: Tx, _member_id: Str) {
   // A new table won't compile until it's listed here.
-  State { stars: _, reports: _, no_dips: _ } = self
+  State { stars: _, reports: _, no_dips: _, follows: _ } = self
   posts.withdraw_all(edit @reports, tx)
   posts.withdraw_all(edit @no_dips, tx)
+  _ = @follows.remove_range(:under(tx.user_id))
   for id in @stars.all_with_key(it => it.keeper, tx.user_id).keys() {
     _ = @stars.update(id, star => { star.keeper = none })
   }
@@ -61,10 +66,11 @@ pub State is saved_state.Stored {
 
   fn rules(before: State, after: State, edit tx: Tx) {
     // A new table won't compile until it's listed here.
-    State { stars: _, reports, no_dips } = after
+    State { stars: _, reports, no_dips, follows: _ } = after
     star_rules(before, after, edit tx)
     post_rules(before.reports, reports, after, edit tx)
     post_rules(before.no_dips, no_dips, after, edit tx)
+    follow_rules(before, after, edit tx)
   }
 }
 
@@ -117,5 +123,19 @@ fn post_rules<T: Copy + Owned + Equal>(
       star => posts.is_within_limits(after, tx.user_id, star),
     ),
     message: "You, or this star, have too many posts of this kind.",
+  )
+}
+
+const max_follows = 2_000
+
+fn follow_rules(before: State, after: State, edit tx: Tx) {
+  only_own = after.follows.all_changes(before.follows, ((member, _), _, _) => member == tx.user_id)
+  kept_only_own = tx.keeps_rule("a member can change only their own follows", only_own)
+  proved require kept_only_own
+
+  tx.guard_rule(
+    "a member follows a limited number of stars",
+    after.follows.count_under(tx.user_id) <= max_follows,
+    message: "You follow too many stars.",
   )
 }

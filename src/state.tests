@@ -18,6 +18,7 @@ fn sample_state() -> State {
   add_star(edit state, "vega", "ann")
   state.reports.put("hers", report("ann", "vega"))
   state.no_dips.put("hers", no_dip("ann"))
+  state.follows.put(("ann", "vega"), ())
   state
 }
 
@@ -89,12 +90,19 @@ test "a star has at most 500 posts, and a member 50 on one star and 2,000 in all
   )
 }
 
-test "a member who leaves takes their posts, and their stars stay" {
+test "a member changes only their own follows, and has at most 2,000" {
+  expect not is_allowed("bo", state => state.follows.remove(("ann", "vega")))
+  expect is_allowed("bo", state => for i in 0..2_000 { state.follows.put(("bo", "{i}"), ()) })
+  expect not is_allowed("bo", state => for i in 0..2_001 { state.follows.put(("bo", "{i}"), ()) })
+}
+
+test "a member who leaves takes their posts and follows, and their stars stay" {
   var state = sample_state(), tx = saved_state.fake_tx("ann", Moment.epoch())
   add_star(edit state, "deneb", "bo")
   state.reports.put("his", report("bo", "vega"))
   state.remove_member(edit tx, "ann")
-  expect state.reports.all().keys() == ["his"] and state.no_dips.size() == 0
+  expect state.reports.all().keys() == ["his"]
+  expect state.no_dips.size() == 0 and state.follows.size() == 0
   expect state.stars.get("vega") is some(star) and star.keeper is none
   expect state.stars.get("deneb")?.keeper == "bo"
 }

@@ -78,7 +78,7 @@ fn signals_on(state: State, star: Str) -> List<List<Report>> {
 type Evidence { star: StarView, no_dips: List<NoDip>, neighbors: List<Neighbor> }
 
 fn Evidence.new(state: State, star_id: Str) -> Evidence {
-  star = state.stars.get(star_id) else panic("a star is never removed")
+  star = state.star(star_id)
   Evidence {
     star: StarView(star_id, star),
     no_dips: posts.on_star(state.no_dips, star_id),
