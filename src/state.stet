@@ -61,78 +61,96 @@ pub fn State.remove_member(edit self, edit tx: Tx, _member_id: Str) {
   }
 }
 
+const max_stars_per_keeper = 2_000
+const max_follows = 2_000
+
 pub State is saved_state.Stored {
   keeps_members = true
 
+  // Each `proved require` has to stand here, and not in a helper, for the routes to prove it.
   fn rules(before: State, after: State, edit tx: Tx) {
     // A new table won't compile until it's listed here.
-    State { stars: _, reports, no_dips, follows: _ } = after
-    star_rules(before, after, edit tx)
-    post_rules(before.reports, reports, after, edit tx)
-    post_rules(before.no_dips, no_dips, after, edit tx)
-    follow_rules(before, after, edit tx)
+    State { stars, reports, no_dips, follows } = after
+
+    stars_stay = stars.all_changes(before.stars, (_, old_star, new_star) => {
+      old_star is none or old_star?.name == new_star?.name
+    })
+
+    kept_stars_stay = tx.keeps_rule("a star is never removed or renamed", stars_stay)
+    proved require kept_stars_stay
+
+    only_keeper = stars.all_old_rows(before.stars, star => star.may_be_corrected_by(tx.user_id))
+    kept_only_keeper = tx.keeps_rule("only its keeper can change a star that has one", only_keeper)
+    proved require kept_only_keeper
+
+    only_author = are_changed_by_author(before.reports, reports, tx.user_id)
+      and are_changed_by_author(before.no_dips, no_dips, tx.user_id)
+    kept_only_author = tx.keeps_rule("only its author can make or withdraw a post", only_author)
+    proved require kept_only_author
+
+    unedited = are_unedited(before.reports, reports) and are_unedited(before.no_dips, no_dips)
+    kept_unedited = tx.keeps_rule("a post is never edited", unedited)
+    proved require kept_unedited
+
+    star_exists = are_on_known_stars(before.reports, reports, after)
+      and are_on_known_stars(before.no_dips, no_dips, after)
+    kept_star_exists = tx.keeps_rule("a post is about a star on the board", star_exists)
+    proved require kept_star_exists
+
+    own_follows = follows.all_changes(before.follows, ((member, _), _, _) => member == tx.user_id)
+    kept_own_follows = tx.keeps_rule("a member can change only their own follows", own_follows)
+    proved require kept_own_follows
+
+    guard_quotas(before, after, edit tx)
   }
 }
 
-const max_stars_per_keeper = 2_000
+fn are_changed_by_author<T: Copy + Owned + Equal>(
+  before: Posts<T>,
+  after: Posts<T>,
+  member: Str,
+) -> Bool {
+  after.all_old_rows(before, post => post.author == member)
+    and after.all_new_values(before, post => post.author, author => author == member)
+}
 
-fn star_rules(before: State, after: State, edit tx: Tx) {
-  stars_stay = after.stars.all_changes(before.stars, (_, old_star, new_star) => {
-    old_star is none or old_star?.name == new_star?.name
-  })
+fn are_unedited<T: Copy + Owned + Equal>(before: Posts<T>, after: Posts<T>) -> Bool {
+  after.all_changes(before, (_, old_post, new_post) => old_post is none or new_post is none)
+}
 
-  kept_stars_stay = tx.keeps_rule("a star is never removed or renamed", stars_stay)
-  proved require kept_stars_stay
+fn are_on_known_stars<T: Copy + Owned + Equal>(
+  before: Posts<T>,
+  after: Posts<T>,
+  state: State,
+) -> Bool {
+  after.all_new_values(before, post => post.star, star => state.stars.has(star))
+}
 
-  only_keeper = after.stars.all_old_rows(before.stars, star => star.may_be_corrected_by(tx.user_id))
-  kept_only_keeper = tx.keeps_rule("only its keeper can change a star that has one", only_keeper)
-  proved require kept_only_keeper
+fn are_within_limits<T: Copy + Owned + Equal>(
+  before: Posts<T>,
+  after: Posts<T>,
+  member: Str,
+) -> Bool {
+  after.all_new_values(
+    before,
+    post => post.star,
+    star => posts.is_within_limits(after, member, star),
+  )
+}
 
+// A request may break these, and then gets 409 with the message.
+fn guard_quotas(before: State, after: State, edit tx: Tx) {
   tx.guard_rule(
     "a member keeps a limited number of stars",
     after.stars.count_by(it => it.keeper, tx.user_id) <= max_stars_per_keeper,
     message: "You keep too many stars.",
   )
-}
-
-fn post_rules<T: Copy + Owned + Equal>(
-  before: Posts<T>,
-  after: Posts<T>,
-  state: State,
-  edit tx: Tx,
-) {
-  only_author = after.all_old_rows(before, post => post.author == tx.user_id)
-    and after.all_new_values(before, post => post.author, author => author == tx.user_id)
-  kept_only_author = tx.keeps_rule("only its author can make or withdraw a post", only_author)
-  proved require kept_only_author
-
-  is_unedited =
-    after.all_changes(before, (_, old_post, new_post) => old_post is none or new_post is none)
-  kept_is_unedited = tx.keeps_rule("a post is never edited", is_unedited)
-  proved require kept_is_unedited
-
-  star_exists = after.all_new_values(before, post => post.star, star => state.stars.has(star))
-  kept_star_exists = tx.keeps_rule("a post is about a star on the board", star_exists)
-  proved require kept_star_exists
-
   tx.guard_rule(
     "posts are limited",
-    after.all_new_values(
-      before,
-      post => post.star,
-      star => posts.is_within_limits(after, tx.user_id, star),
-    ),
+    are_within_limits(before.reports, after.reports, tx.user_id)
+      and are_within_limits(before.no_dips, after.no_dips, tx.user_id),
     message: "You, or this star, have too many posts of this kind.",
   )
-}
-
-const max_follows = 2_000
-
-fn follow_rules(before: State, after: State, edit tx: Tx) {
-  only_own = after.follows.all_changes(before.follows, ((member, _), _, _) => member == tx.user_id)
-  kept_only_own = tx.keeps_rule("a member can change only their own follows", only_own)
-  proved require kept_only_own
-
   tx.guard_rule(
     "a member follows a limited number of stars",
     after.follows.count_under(tx.user_id) <= max_follows,
