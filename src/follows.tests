@@ -57,6 +57,7 @@ test "nobody else can tell what a member follows" {
     (ann, bo) = (sign_up("ann"), sign_up("bo"))
     star = add_star(bo, "Vega")
     _ = add_report(bo, star, period: 10, day: 0)
+    _ = add_no_dip(bo, star, 9, 11)
     _ = worlds.secretly(
       owner: ann,
       outsiders: [bo, anonymous()],

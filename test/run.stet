@@ -1,14 +1,32 @@
-// Runs the built server, for what a simulation can't show: real sockets and files. It starts in an
-// empty folder, with the program's path in PROGRAM, a free port in PORT, and its address in URL.
+// Runs the built server with as many posts as two neighboring stars can have, and kills it. This
+// starts in an empty folder, with the program's path in PROGRAM and its address in URL.
 import exec
 import json { Json }
 import settings
 import unix
 import web
 
+type Days = Decimal(9)
+
 data Login is Json { name: Text, password: Text }
 data Joined is Json { token: Text }
 data Saved is Json { id: Text }
+
+data Rhythm is Json {
+  period: Days,
+  period_uncertainty: Days,
+  dip_time: Days,
+  dip_time_uncertainty: Days,
+}
+
+data Ruling { by: Text }
+data Report { ruled_out: Ruling? }
+data Flag { star: Saved }
+data Thread { reports: List<Report>, no_dips: List<Saved>, possible_stray_light: List<Flag> }
+data Threads is Json { items: List<Thread> }
+
+const member_count = 10
+const posts_per_member = 50
 
 // Starts the server, and waits until it says that it's ready.
 fn start() -> exec.Child {
@@ -19,13 +37,55 @@ fn start() -> exec.Child {
   server
 }
 
+fn sign_up(url: Url, name: Str) -> web.Client {
+  guest = web.Client { site: web.site(url) }
+  login = Login { name, password: "a long password" }
+  token = guest.post_json<Joined>("/join", json.encode(login)).token
+  web.Client { ..guest, auth: web.bearer_from_secret(copy token, url) }
+}
+
+// Half of the reports are at half the period, and each no-dip rules those out.
+fn add_full_star(members: [web.Client], name: Str) -> Text {
+  place = json.object().put("ra", 10).put("dec", 20)
+  star = members[0].post_json<Saved>(
+    "/stars",
+    json.object().put("name", name).object("position", place).finish(),
+  ).id
+  for member in members {
+    for number in 0..posts_per_member {
+      rhythm = Rhythm {
+        period: if number % 2 == 0 { 10 } else { 5 },
+        period_uncertainty: 0.001,
+        dip_time: Days(2_460_000 + 10 * number),
+        dip_time_uncertainty: 0.01,
+      }
+
+      _ = member.post_json<Saved>("/stars/{star}/reports", json.encode(rhythm))
+      _ = member.post_json<Saved>("/stars/{star}/no-dips", `{"start":2460004,"end":2460006}`)
+    }
+  }
+
+  star
+}
+
 fn main() {
   url = settings.url("URL") else panic("URL isn't set")
-  var api = web.Client { site: web.site(url) }, server = start()
-  login = Login { name: "ann", password: "a long password" }
-  token = api.post_json<Joined>("/join", json.encode(login)).token
-  api.auth = web.bearer_from_secret(copy token, url)
-  _ = api.post_json<Saved>("/stars", `{"name":"Vega","position":{"ra":279.23,"dec":38.78}}`)
+  var server = start()
+  members = List.filled_by(member_count, number => sign_up(url, "member{number}"))
+  (star, neighbor) = (add_full_star(members, "Faint"), add_full_star(members, "Bright"))
+
+  _ = exec.stop(server, :kill, 0s)
+  server = start()
+  [thread] =
+    members[0].get_json<Threads>("/stars/{star}/threads").items else panic("there isn't one thread")
+  if thread.reports.size != 500 or thread.no_dips.size != 500 { panic("a post is lost") }
+  if thread.reports.count(report => report.ruled_out is not none) != 250 {
+    panic("the wrong periods are ruled out")
+  }
+
+  if thread.possible_stray_light.map(flag => flag.star.id) != [neighbor] {
+    panic("the neighbor isn't flagged")
+  }
 
   // On Windows, :term is a kill.
   stopped = exec.stop(server, :term, 10s)
