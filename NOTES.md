@@ -16,3 +16,20 @@
 5. The same rhythm on a nearby star is flagged as possible stray light, and never merged into my thread.
 6. Nobody else can post in my name, or change or withdraw what I posted.
 7. A post that the board has accepted isn't lost in a crash.
+
+## Other rules
+- Anyone may join. Every member sees every post and its author's name, but not what others follow.
+- A star's name takes up to 100 bytes, and is unique apart from case and spaces. Two catalog names for one star count as two nearby stars.
+- The member who adds a star is its keeper, and only they can correct its position. Once they've left, the next member to correct it becomes its keeper.
+- A period is above 0 and at most 100,000 days, and its uncertainty is less than it. A dip's uncertainty is at most 100,000 days. Either may be 0.
+- A Julian date is from 2,400,000 to 2,500,000, so a shortened one such as BTJD is refused. A tenth decimal place is refused, and not rounded.
+- A dip's time may be in the future, as in a prediction. A watch can't end more than 15 minutes from now.
+- If several ratios fit, the link states the simplest: that whose larger number is least, and then its smaller.
+- A thread's id is that of its earliest report. Each other report comes after one that it's linked to, and shows that link.
+- Only reported periods are ruled out. Such a report stays in its thread, keeps its links, and names the first no-dip posted that rules it out.
+- A watch that covers the reported dip itself rules the period out too, with `cycle` 0. Two watches are never added together.
+- A thread has only the no-dips that rule out one of its periods. The star's list has them all.
+- A thread has one flag for each nearby star on which a report agrees with one of its own, nearest first. Reports that are ruled out count too.
+- The feed begins with the star that has the latest post, and gives each star's threads oldest first. A new flag doesn't move a star up. A star whose posts change while the feed is being paged through may be missed or repeated in that pass.
+- A post can't be edited, only withdrawn. A member who leaves takes their posts and follows with them, and their stars stay. Leaving needs the password once a session is ten minutes old.
+- A star has at most 500 reports. A member has at most 50 on one star, and 2,000 in all. No-dips have the same limits, counted apart. A member keeps at most 2,000 stars and follows at most 2,000. A request past a limit gets 409.
