@@ -61,6 +61,8 @@ pub fn beats_apart(a: Rhythm, b: Rhythm, ratio: Ratio) -> Bounds? {
   if beat.low > beat.high { return none }
 
   beats = try counts_that_reach(beat, scaled_gap(a, b, ratio))
+
+  // Each end of the range has a beat that explains it.
   proof reached_gap_is_explained(beats.low, a, b, ratio)
   proof reached_gap_is_explained(beats.high, a, b, ratio)
   beats
@@ -127,8 +129,6 @@ proof fn fraction_reaches(length: Int, parts: Int, count: Int, beat: Bounds, gap
   require beat.low * parts <= length <= beat.high * parts
   require gap.low * parts <= count * length <= gap.high * parts
   claim reaches(count, beat, gap)
-
-  prove count * beat.low * parts <= count * length <= count * beat.high * parts
 }
 
 // Either the shortest beat that's allowed reaches the second dip, or one that's stretched just

@@ -107,5 +107,4 @@ pub proof fn honest_reports_are_linked(
   claim between(a, b) is not none
 
   prove explains(Beat { length: planet.period, parts: 1 }, (a_orbit - b_orbit).abs(), a, b, ratio)
-  prove can_be_apart((a_orbit - b_orbit).abs(), a, b, ratio)
 }

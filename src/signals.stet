@@ -38,10 +38,6 @@ pub fn group(reports: [Report]) -> List<List<Report>> {
       not signal.is_empty() and is_connected(signal) and are_apart(signal, rest)
     }
 
-    invariant every later in 0..signals.size {
-      every earlier in 0..later { are_apart(signals[earlier], signals[later]) }
-    }
-
     invariant every report: Report {
       signals.sum(signal => copies(signal, report)) + copies(rest, report)
         == copies(reports, report)
@@ -69,13 +65,10 @@ fn take_first_signal(edit rest: List<Report>) -> List<Report> {
   var signal: List<Report> = [rest.remove(0)], searched = 0
   while searched < signal.size {
     invariant 0 <= searched <= signal.size and signal.size >= 1
-    invariant is_connected(signal)
+
+    // A report that has been searched from has no links left outside the signal.
     invariant every at in 0..searched {
       every other in rest { not are_linked(signal[at], other) }
-    }
-
-    invariant every report: Report {
-      copies(signal, report) + copies(rest, report) == copies(old rest, report)
     }
 
     found = rest.filter(other => are_linked(signal[searched], other))
