@@ -66,6 +66,8 @@ fn show(_: SignedIn<Text>, request: Request, id: Str) -> Thread {
 // Returns the star's threads whose ids come after `after`, oldest first.
 pub fn on_star(state: State, star: Str, after: Str, limit: Size) -> List<Thread> {
   wanted = signals_on(state, star).filter(signal => signal[0].id > after)
+  if wanted.is_empty() { return [] }  // The feed may pass over many such stars.
+
   evidence = Evidence(state, star)
   wanted.first_items(limit).map(signal => evidence.thread(signal))
 }
