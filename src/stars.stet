@@ -21,16 +21,17 @@ pub fn StarView.new(id: Str, star: Star) -> StarView {
   StarView { id, name: star.name, position: star.position }
 }
 
-data NewStar is Json { name: StarName, position: Position }
+type NewName = StarName where not name_key(it).is_empty(), "must have a visible character"
+data NewStar is Json { name: NewName, position: Position }
 
 fn create(caller: SignedIn<Text>, request: Request, new: NewStar) -> Response {
   database.write(request, caller, (state, tx) => {
-    id = tx.new_id()
-    star = Star { name: new.name, position: new.position, keeper: tx.user_id }
-    if state.stars.has_conflict(id, star) {
+    if state.stars.count_by(it => it.name, name_key(new.name)) > 0 {
       fail error.conflict("that star is already on the board", code: "star_exists")
     }
 
+    id = tx.new_id()
+    star = Star { name: new.name, position: new.position, keeper: tx.user_id }
     state.stars.insert(id, star)
     Created(StarView(id, star)).respond()
   })

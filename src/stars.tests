@@ -11,6 +11,28 @@ test "a star is added once, however its name is spelled" {
   })
 }
 
+test "a name that was pasted with another kind of space is the same star" {
+  with_server(() => {
+    ann = sign_up("ann")
+    star = post_star(ann, "TIC 1").text_at("id")
+    for space in [
+      "\u{a0}",
+      "\t",
+      "\n",
+      "\u{2009}",
+      "\u{202f}",
+      "\u{3000}",
+      "\u{200b}",
+      "\u{feff}",
+    ] {
+      name = "TIC{space}1"
+      expect post_star(ann, name).status() == 409
+      expect ann.get("/stars?name={name.percent_encode()}").text_at("items.0.id") == star
+      expect post_star(ann, space).status() == 400
+    }
+  })
+}
+
 test "a star needs a member, a name and a place on the sky" {
   with_server(() => {
     ann = sign_up("ann")

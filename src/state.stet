@@ -7,8 +7,11 @@ import ./rhythm { Rhythm }
 import ./sky { Position }
 import ./watch { Watch }
 
+// Saved stars are read as this type, so it can't be narrowed. It lets an invisible name through,
+// which `POST /stars` refuses.
 pub type StarName = Text
-  where it.size <= 100 and not name_key(it).is_empty(), "must be a name of at most 100 bytes"
+  where it.size <= 100 and not unicode.name_key(it).replace(" ", "").is_empty(),
+    "must be a name of at most 100 bytes"
 
 // The keeper is the member who answers for the position. A star outlasts its keeper's account,
 // since other members post about it.
@@ -16,9 +19,17 @@ pub data Star { name: StarName, position: Position, keeper: Text? }
 
 pub fn Star.may_be_corrected_by(self, member: Str) -> Bool { @keeper is none or @keeper == member }
 
-// Catalog names are spelled loosely, so "TIC 123" and "tic123" have the same key. Signs and dots
-// count, since "BD+20 307" and "BD-20 307" are different stars.
-pub fn name_key(name: Str) -> Text { unicode.name_key(name).replace(" ", "") }
+// Catalog names are spelled loosely, so "TIC 123" and "tic123" have the same key, whatever kind of
+// space or invisible character was pasted with them. Signs and dots count, since "BD+20 307" and
+// "BD-20 307" are different stars.
+pub fn name_key(name: Str) -> Text {
+  var visible = ""
+  for char in name.chars {
+    if not char.is_space() and not unicode.is_default_ignorable(char) { visible.push_char(char) }
+  }
+
+  unicode.name_key(visible)
+}
 
 pub data StarIndexes {
   name: store.Index<Text>,
@@ -28,7 +39,9 @@ pub data StarIndexes {
 
 pub StarIndexes is store.Indexes<Text, Star> {
   fn add_keys(edit self, _id: Text, star: Star) {
-    @name.add_unique(name_key(star.name))
+    // A rule keeps new names unique. A unique index would stop the server from starting on a board
+    // that took one name twice, back when only plain spaces were ignored.
+    @name.add(name_key(star.name))
     @declination.add(star.position.dec.units)
     if star.keeper is some(keeper) { @keeper.add(keeper) }
   }
@@ -57,6 +70,8 @@ pub fn State.remove_member(edit self, edit tx: Tx, _member_id: Str) {
   posts.withdraw_all(edit @no_dips, tx)
   _ = @follows.remove_range(:under(tx.user_id))
   for id in @stars.all_with_key(it => it.keeper, tx.user_id).keys() {
+    invariant every key: Text { @stars.row(key)?.name == (old self).stars.row(key)?.name }
+
     _ = @stars.update(id, star => { star.keeper = none })
   }
 }
@@ -78,6 +93,17 @@ pub State is saved_state.Stored {
 
     kept_stars_stay = tx.keeps_rule("a star is never removed or renamed", stars_stay)
     proved require kept_stars_stay
+
+    names_are_new = stars.all_changes(before.stars, (_, old_star, new_star) => {
+      if old_star is none and new_star is some(added) {
+        stars.count_by(it => it.name, name_key(added.name)) <= 1
+      } else {
+        true
+      }
+    })
+
+    kept_names_are_new = tx.keeps_rule("a new star's name isn't another's", names_are_new)
+    proved require kept_names_are_new
 
     only_keeper = stars.all_old_rows(before.stars, star => star.may_be_corrected_by(tx.user_id))
     kept_only_keeper = tx.keeps_rule("only its keeper can change a star that has one", only_keeper)

@@ -39,6 +39,37 @@ fn add_star(edit state: State, name: Str, keeper: Str) {
 expect name_key(" TIC  123") == name_key("tic123")
 expect name_key("BD+20 307") != name_key("BD-20 307")
 
+test "no space of any kind changes a name's key" (start: Text, end: Text) {
+  spaces = unicode.property_ranges("White_Space") else panic("Unicode has this property")
+  for range in spaces.chunks(2) {
+    for code in range[0]..=range[1] {
+      space = Char.of(u32(code)) else panic("a space is a character")
+      expect name_key("{start}{space}{end}") == name_key("{start}{end}")
+    }
+  }
+}
+
+test "a new star's name isn't another's" {
+  expect is_allowed("bo", state => add_star(edit state, "vega 2", "bo"))
+  expect not is_allowed("bo", state => add_star(edit state, "VE\u{a0}GA", "bo"))
+  expect not is_allowed(
+    "bo",
+    state => for name in ["a 1", "a\t1"] { add_star(edit state, name, "bo") },
+  )
+}
+
+test "stars that were saved under one name, or an invisible one, are kept and can be corrected" {
+  var before = sample_state()
+  for name in ["ve\u{a0}ga", "\u{200b}"] { add_star(edit before, name, "bo") }
+  twin = before.star("ve\u{a0}ga")
+  expect not before.stars.has_conflict("ve\u{a0}ga", twin)
+
+  var after = copy before, tx = saved_state.fake_tx("bo", Moment.epoch())
+  after.stars.put("ve\u{a0}ga", Star { ..twin, position: Position { ra: 1, dec: 1 } })
+  saved_state.run_rules(before, after, edit tx)
+  expect tx.broken_rule is none
+}
+
 test "a star is never removed or renamed" {
   expect not is_allowed("ann", state => state.stars.remove("vega"))
   expect not is_allowed("ann", state => {
