@@ -53,12 +53,12 @@ Two reports **agree** at a ratio m:n, in lowest terms and from 1 to 4, if one un
 The **window** for the dip that's k periods from the reported one is `dip_time + k × period`, give or take `dip_time_uncertainty + |k| × period_uncertainty`.
 
 ## What's proved
-- Comparing two reports gives a link exactly when they agree. The link's ratio is one at which they do, and both sides get the same link. So two honest reports of one planet, at such a ratio, always get one.
+- Comparing two reports gives a link exactly when they agree. The link's ratio is the simplest at which they do, it's marked ambiguous exactly when more than one whole number fits the timing, and both sides get the same link. So two honest reports of one planet, at such a ratio, always get one.
 - A watch rules out a period exactly when it covers a whole window. A planet with any period and timing within the uncertainties would then have dipped during it.
 - Sorting a list of reports into signals puts each in exactly one. A chain of links connects each signal, and no link runs between two.
 - No route saves a post under another member's account, edits a post, removes someone else's, or posts about an unknown star. None changes another member's follows or a star that they keep, removes or renames a star, or adds one under a name that's taken. These proofs trust the server library's store and sign-in, and the rules are also checked on every write.
 
 ## What's only tested
-Fetching a star's posts for those comparisons, and turning the answers into replies. Which spellings count as one name. Choosing the simplest ratio, and marking ambiguous timing. Distances on the sky and flags for stray light. The feed's order and pages, and that follows are private. That accepted posts survive crashes and disk faults.
+Fetching a star's posts for those comparisons, and turning the answers into replies. Which spellings count as one name. Distances on the sky and flags for stray light. The feed's order and pages, and that follows are private. That accepted posts survive crashes and disk faults.
 
 Quotas and the ranges of numbers are checked at run time. NOTES.md lists them.

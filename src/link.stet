@@ -24,6 +24,33 @@ pub spec fn never_agree(a: Rhythm, b: Rhythm) -> Bool {
   every ratio: Ratio { not (is_in_lowest_terms(ratio) and agree_at(a, b, ratio)) }
 }
 
+// The simpler ratio is the one whose larger number is less, or failing that, its smaller.
+spec fn complexity(ratio: Ratio) -> (Int, Int) {
+  (max(ratio.first, ratio.second), min(ratio.first, ratio.second))
+}
+
+spec fn none_simpler_agrees(a: Rhythm, b: Rhythm, ratio: Ratio) -> Bool {
+  every other: Ratio {
+    if is_in_lowest_terms(other) and agree_at(a, b, other) {
+      complexity(ratio) <= complexity(other)
+    }
+  }
+}
+
+spec fn several_counts_fit(a: Rhythm, b: Rhythm, ratio: Ratio) -> Bool {
+  any fewer: Int, more: Int {
+    fewer < more and can_be_apart(fewer, a, b, ratio) and can_be_apart(more, a, b, ratio)
+  }
+}
+
+// All that a link from a to b tells its reader is true.
+pub spec fn Link.is_true_of(self, a: Rhythm, b: Rhythm) -> Bool {
+  is_in_lowest_terms(@ratio)
+    and agree_at(a, b, @ratio)
+    and none_simpler_agrees(a, b, @ratio)
+    and @is_timing_ambiguous == several_counts_fit(a, b, @ratio)
+}
+
 spec fn periods_allow(a: Rhythm, b: Rhythm, ratio: Ratio) -> Bool {
   (a.period.units * ratio.second - b.period.units * ratio.first).abs()
     <= a.period_uncertainty.units * ratio.second + b.period_uncertainty.units * ratio.first
@@ -31,14 +58,16 @@ spec fn periods_allow(a: Rhythm, b: Rhythm, ratio: Ratio) -> Bool {
 
 // The ratio is that of a's period to b's.
 pub fn between(a: Rhythm, b: Rhythm) -> Link? {
-  claim if result is some(link) {
-    is_in_lowest_terms(link.ratio) and agree_at(a, b, link.ratio)
-  }
-
+  claim if result is some(link) { link.is_true_of(a, b) }
   claim if result is none { never_agree(a, b) }
 
   // Nobody is told a ratio that the two periods contradict.
   claim if result is some(link) { periods_allow(a, b, link.ratio) }
+
+  proof agreement_is_mutual(a, b)
+  prove if simplest(b, a) is some(link) { link.reversed().is_true_of(a, b) } by {
+    if simplest(b, a) is some(link) { reversed_link_is_true(link, b, a) }
+  }
 
   // Vague rhythms may agree at both 2:3 and 3:2. Always searching from the lesser one means that
   // both sides get the same answer.
@@ -61,10 +90,7 @@ const ratios: [(Term, Term); 11] = [
 ]
 
 fn simplest(a: Rhythm, b: Rhythm) -> Link? {
-  claim if result is some(link) {
-    is_in_lowest_terms(link.ratio) and agree_at(a, b, link.ratio)
-  }
-
+  claim if result is some(link) { link.is_true_of(a, b) }
   claim if result is none { never_agree(a, b) }
   claim if result is some(link) { periods_allow(a, b, link.ratio) }
   claim if a == b { result?.ratio == Ratio { first: 1, second: 1 } }
@@ -79,8 +105,63 @@ fn simplest(a: Rhythm, b: Rhythm) -> Link? {
   none
 }
 
+spec fn inverse(ratio: Ratio) -> Ratio { Ratio { first: ratio.second, second: ratio.first } }
+
+proof fn count_is_mutual(beats: Int, a: Rhythm, b: Rhythm, ratio: Ratio) {
+  claim can_be_apart(beats, a, b, ratio) == can_be_apart(beats, b, a, inverse(ratio))
+
+  prove every beat: Beat {
+    explains(beat, beats, a, b, ratio) == explains(beat, beats, b, a, inverse(ratio))
+  }
+}
+
+proof fn ratio_is_mutual(a: Rhythm, b: Rhythm, ratio: Ratio) {
+  claim agree_at(a, b, ratio) == agree_at(b, a, inverse(ratio))
+  claim several_counts_fit(a, b, ratio) == several_counts_fit(b, a, inverse(ratio))
+  claim is_in_lowest_terms(ratio) == is_in_lowest_terms(inverse(ratio))
+
+  prove every beats: Int {
+    can_be_apart(beats, a, b, ratio) == can_be_apart(beats, b, a, inverse(ratio))
+  } by {
+    count_is_mutual(beats, a, b, ratio)
+  }
+}
+
+pub proof fn agreement_is_mutual(a: Rhythm, b: Rhythm) {
+  claim never_agree(a, b) == never_agree(b, a)
+
+  prove if never_agree(b, a) { never_agree(a, b) } by {
+    prove every ratio: Ratio { not (is_in_lowest_terms(ratio) and agree_at(a, b, ratio)) } by {
+      ratio_is_mutual(a, b, ratio)
+    }
+  }
+
+  prove if never_agree(a, b) { never_agree(b, a) } by {
+    prove every ratio: Ratio { not (is_in_lowest_terms(ratio) and agree_at(b, a, ratio)) } by {
+      ratio_is_mutual(b, a, ratio)
+    }
+  }
+}
+
+proof fn reversed_link_is_true(link: Link, a: Rhythm, b: Rhythm) {
+  require link.is_true_of(a, b)
+  claim link.reversed().is_true_of(b, a)
+
+  ratio_is_mutual(a, b, link.ratio)
+  prove every other: Ratio {
+    if is_in_lowest_terms(other) and agree_at(b, a, other) {
+      complexity(inverse(link.ratio)) <= complexity(other)
+    }
+  } by {
+    ratio_is_mutual(b, a, other)
+  }
+}
+
 pub proof fn both_sides_see_the_same_link(a: Rhythm, b: Rhythm) {
   claim between(b, a) == between(a, b)?.reversed()
+  claim if between(a, b) is some(ours) and between(b, a) is some(theirs) {
+    (ours.ratio.first, ours.ratio.second) == (theirs.ratio.second, theirs.ratio.first)
+  }
 }
 
 // A planet that dims its star at `epoch`, and every `period` before and after.

@@ -29,6 +29,12 @@ test "vague rhythms get the simplest ratio that fits, and a warning" {
     == Link { ratio: Ratio { first: 1, second: 1 }, is_timing_ambiguous: true }
 }
 
+test "the timing is ambiguous as soon as a second count of beats fits" {
+  exact = rhythm_of((10, 0), (0, 0))
+  expect between(exact, rhythm_of((10, 0), (15, 5)))?.is_timing_ambiguous == true
+  expect between(exact, rhythm_of((10, 0), (14.999999999, 5)))?.is_timing_ambiguous == false
+}
+
 test "a tie between 2:3 and 3:2 is settled the same way from both sides" {
   (a, b) = (rhythm_of((10, 4), (0, 0)), rhythm_of((10, 4), (4, 0)))
   expect ratio_of(a, b) == (2, 3) and ratio_of(b, a) == (3, 2)
