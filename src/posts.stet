@@ -57,6 +57,12 @@ pub fn entry<T: Copy + Owned>(id: Str, post: Post<T>) -> Entry<T> {
   Entry { id, author_name: post.author_name, posted_at: post.posted_at, content: post.content }
 }
 
+pub spec fn are_oldest_first<T>(entries: [Entry<T>]) -> Bool {
+  every later in 0..entries.size {
+    every earlier in 0..later { entries[earlier].id < entries[later].id }
+  }
+}
+
 // The oldest is first.
 pub fn on_star<T: Copy + Owned>(posts: Posts<T>, star: Str) -> List<Entry<T>> {
   posts.all_with_key(it => it.star, star).map(row => entry(row.key(), row.value()))

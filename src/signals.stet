@@ -5,22 +5,38 @@ import ./rhythm { Rhythm }
 
 pub type Report = Entry<Rhythm>
 
-fn are_linked(a: Report, b: Report) -> Bool { link.between(a.content, b.content) is not none }
+// The claims speak of the rhythms themselves, so a slip in `are_linked` can't change them too.
+pub spec fn agree(a: Report, b: Report) -> Bool { not link.never_agree(a.content, b.content) }
 
-// Each report but the first is linked to one before it.
+fn are_linked(a: Report, b: Report) -> Bool {
+  claim result == agree(a, b)
+
+  link.between(a.content, b.content) is not none
+}
+
+// Each report but the first agrees with one before it.
 spec fn is_connected(signal: [Report]) -> Bool {
   every later in 1..signal.size {
-    any earlier in 0..later { are_linked(signal[earlier], signal[later]) }
+    any earlier in 0..later { agree(signal[earlier], signal[later]) }
   }
 }
 
 spec fn are_apart(these: [Report], those: [Report]) -> Bool {
   every a in these {
-    every b in those { not are_linked(a, b) }
+    every b in those { not agree(a, b) }
   }
 }
 
 // Each signal begins with its earliest report, and the signals are in the order of those.
+spec fn are_in_order(signals: [List<Report>]) -> Bool {
+  (every signal in signals {
+    every report in signal { signal[0].id <= report.id }
+  })
+    and every later in 0..signals.size {
+      every earlier in 0..later { signals[earlier][0].id < signals[later][0].id }
+    }
+}
+
 pub fn group(reports: [Report]) -> List<List<Report>> {
   claim every signal in result { not signal.is_empty() and is_connected(signal) }
   claim every later in 0..result.size {
@@ -32,6 +48,8 @@ pub fn group(reports: [Report]) -> List<List<Report>> {
     result.sum(signal => copies(signal, report)) == copies(reports, report)
   }
 
+  claim if posts.are_oldest_first(reports) { are_in_order(result) }
+
   var signals = List<List<Report>>(), rest = copy reports
   while not rest.is_empty() {
     invariant every signal in signals {
@@ -41,6 +59,12 @@ pub fn group(reports: [Report]) -> List<List<Report>> {
     invariant every report: Report {
       signals.sum(signal => copies(signal, report)) + copies(rest, report)
         == copies(reports, report)
+    }
+
+    invariant if posts.are_oldest_first(reports) {
+      posts.are_oldest_first(rest) and are_in_order(signals) and every signal in signals {
+        every report in rest { signal[0].id < report.id }
+      }
     }
 
     signals.push(take_first_signal(edit rest))
@@ -61,14 +85,23 @@ fn take_first_signal(edit rest: List<Report>) -> List<Report> {
 
   claim every report in result { (old rest).has(report) }
   claim every report in rest { (old rest).has(report) }
+  claim result[0] == (old rest)[0]
+  claim if posts.are_oldest_first(old rest) {
+    posts.are_oldest_first(rest) and every report in rest { result[0].id < report.id }
+  }
 
   var signal: List<Report> = [rest.remove(0)], searched = 0
   while searched < signal.size {
     invariant 0 <= searched <= signal.size and signal.size >= 1
 
+    invariant signal[0] == (old rest)[0]
+    invariant if posts.are_oldest_first(old rest) {
+      posts.are_oldest_first(rest) and every report in rest { signal[0].id < report.id }
+    }
+
     // A report that has been searched from has no links left outside the signal.
     invariant every at in 0..searched {
-      every other in rest { not are_linked(signal[at], other) }
+      every other in rest { not agree(signal[at], other) }
     }
 
     found = rest.filter(other => are_linked(signal[searched], other))
