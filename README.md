@@ -54,6 +54,7 @@ The **window** for the dip that's k periods from the reported one is `dip_time +
 
 ## What's proved
 - Comparing two reports gives a link exactly when they agree. The link's ratio is the simplest at which they do, it's marked ambiguous exactly when more than one whole number fits the timing, and both sides get the same link. So two honest reports of one planet, at such a ratio, always get one.
+- A report shows a link to every other report on its star that agrees with it, and to no others. The ratio is written with its own period first.
 - A watch rules out a period exactly when it covers a whole window. A planet with any period and timing within the uncertainties would then have dipped during it.
 - Sorting a list of reports into signals puts each in exactly one. A chain of reports that agree connects each signal, and no report agrees with one in a later signal. Each begins with its earliest report, and they're in the order of those.
 - No route saves a post under another member's account, edits a post, removes someone else's, or posts about an unknown star. None changes another member's follows or a star that they keep, removes or renames a star, or adds one under a name that's taken. These proofs trust the server library's store and sign-in, and the rules are also checked on every write.

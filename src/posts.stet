@@ -63,8 +63,32 @@ pub spec fn are_oldest_first<T>(entries: [Entry<T>]) -> Bool {
   }
 }
 
-// The oldest is first.
-pub fn on_star<T: Copy + Owned>(posts: Posts<T>, star: Str) -> List<Entry<T>> {
+spec fn shows<T: Equal>(entry: Entry<T>, post: Post<T>) -> Bool {
+  entry.author_name == post.author_name
+    and entry.posted_at == post.posted_at
+    and entry.content == post.content
+}
+
+// The entries are all of the star's posts and no others, oldest first.
+pub spec fn are_all_on_star<T: Copy + Owned + Equal>(
+  entries: [Entry<T>],
+  posts: Posts<T>,
+  star: Str,
+) -> Bool {
+  are_oldest_first(entries)
+    and (every each in entries {
+      posts.row(each.id) is some(post) and post.star == star and shows(each, post)
+    })
+    and every id: Text {
+      if posts.row(id)?.star == star {
+        any each in entries { each.id == id }
+      }
+    }
+}
+
+pub fn on_star<T: Copy + Owned + Equal>(posts: Posts<T>, star: Str) -> List<Entry<T>> {
+  claim are_all_on_star(result, posts, star)
+
   posts.all_with_key(it => it.star, star).map(row => entry(row.key(), row.value()))
 }
 
