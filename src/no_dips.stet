@@ -19,6 +19,13 @@ pub type NoDip = Entry<Watch>
 pub data NoDipView { id: Text, author: Text, posted_at: Moment, watch: Watch }
 pub NoDipView is Json
 
+pub spec fn NoDipView.shows(self, no_dip: NoDip) -> Bool {
+  @id == no_dip.id
+    and @author == no_dip.author_name
+    and @posted_at == no_dip.posted_at
+    and @watch == no_dip.content
+}
+
 pub fn NoDipView.new(no_dip: NoDip) -> NoDipView {
   NoDipView {
     id: no_dip.id,

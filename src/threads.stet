@@ -44,6 +44,54 @@ pub data ThreadReport {
 // The earliest no-dip that rules out a report's period, and the window that it covered.
 pub data RuledOut { by: Text, window: Window }
 
+// The thread has the signal's reports as they were posted, in order.
+spec fn Thread.has_reports(self, signal: [Report], watches: [NoDip]) -> Bool {
+  @reports.size == signal.size
+    and every at in 0..signal.size { @reports[at].shows(signal[at], signal[..at], watches) }
+}
+
+spec fn ThreadReport.shows(self, report: Report, above: [Report], watches: [NoDip]) -> Bool {
+  @id == report.id
+    and @author == report.author_name
+    and @posted_at == report.posted_at
+    and @rhythm == report.content
+    and is_first_link(@link, report, above)
+    and is_first_ruling(@ruled_out, report, watches)
+}
+
+spec fn is_first_link(shown: LinkView?, report: Report, above: [Report]) -> Bool {
+  match shown {
+    none => every other in above { not signals.agree(report, other) }
+    some(view) => any at in 0..above.size {
+      view.report == above[at].id
+        and view.is_true_of(report.content, above[at].content)
+        and every earlier in 0..at { not signals.agree(report, above[earlier]) }
+    }
+  }
+}
+
+spec fn is_first_ruling(shown: RuledOut?, report: Report, watches: [NoDip]) -> Bool {
+  match shown {
+    none => every no_dip in watches { not no_dip.content.rules_out(report.content) }
+    some(ruled_out) => any at in 0..watches.size {
+      ruled_out.by == watches[at].id
+        and watches[at].content.covers_window(report.content, ruled_out.window)
+        and every earlier in 0..at { not watches[earlier].content.rules_out(report.content) }
+    }
+  }
+}
+
+spec fn is_decisive(no_dip: NoDip, signal: [Report]) -> Bool {
+  any report in signal { no_dip.content.rules_out(report.content) }
+}
+
+// The thread has just the no-dips that rule out one of its periods, as they were posted, in order.
+spec fn Thread.has_no_dips(self, signal: [Report], watches: [NoDip]) -> Bool {
+  decisive = watches.filter(no_dip => is_decisive(no_dip, signal))
+  @no_dips.size == decisive.size
+    and every at in 0..decisive.size { @no_dips[at].shows(decisive[at]) }
+}
+
 fn list(_: SignedIn<Text>, request: Request, id: Str, wanted: pages.Wanted) -> Page<Thread> {
   database.read(request, state => {
     if not state.stars.has(id) { fail error.not_found() }
@@ -89,7 +137,10 @@ fn Evidence.new(state: State, star_id: Str) -> Evidence {
 }
 
 fn Evidence.thread(self, signal: [Report]) -> Thread {
-  decisive = @no_dips.filter(no_dip => signal.any(report => ruling(no_dip, report) is not none))
+  require not signal.is_empty()
+  claim result.has_reports(signal, @no_dips) and result.has_no_dips(signal, @no_dips)
+
+  decisive = @no_dips.filter(no_dip => rules_out_any(no_dip, signal))
   Thread {
     id: signal[0].id,
     star: @star,
@@ -100,6 +151,8 @@ fn Evidence.thread(self, signal: [Report]) -> Thread {
 }
 
 fn Evidence.report(self, report: Report, above: [Report]) -> ThreadReport {
+  claim result.shows(report, above, @no_dips)
+
   ThreadReport {
     id: report.id,
     author: report.author_name,
@@ -111,11 +164,21 @@ fn Evidence.report(self, report: Report, above: [Report]) -> ThreadReport {
 }
 
 fn ruling(no_dip: NoDip, report: Report) -> RuledOut? {
+  claim (result is not none) == no_dip.content.rules_out(report.content)
+
   window = try no_dip.content.covered_window(report.content)
   RuledOut { by: no_dip.id, window }
 }
 
+fn rules_out_any(no_dip: NoDip, signal: [Report]) -> Bool {
+  claim result == is_decisive(no_dip, signal)
+
+  signal.any(report => ruling(no_dip, report) is not none)
+}
+
 fn first_ruling(watches: [NoDip], report: Report) -> RuledOut? {
+  claim is_first_ruling(result, report, watches)
+
   for no_dip in watches {
     if ruling(no_dip, report) is some(found) { return found }
   }
@@ -124,6 +187,8 @@ fn first_ruling(watches: [NoDip], report: Report) -> RuledOut? {
 }
 
 fn first_link(report: Report, others: [Report]) -> LinkView? {
+  claim is_first_link(result, report, others)
+
   for other in others {
     if link.between(report.content, other.content) is some(found) {
       return LinkView(other.id, found)

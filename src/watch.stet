@@ -32,17 +32,20 @@ spec fn Watch.covers(self, rhythm: Rhythm, cycle: Int) -> Bool {
     and predicted(rhythm, cycle) + margin(rhythm, cycle) <= @end.units
 }
 
+pub spec fn Watch.rules_out(self, rhythm: Rhythm) -> Bool {
+  any cycle: Int { @covers(rhythm, cycle) }
+}
+
+pub spec fn Watch.covers_window(self, rhythm: Rhythm, window: Window) -> Bool {
+  @covers(rhythm, window.cycle)
+    and window.start.units == predicted(rhythm, window.cycle) - margin(rhythm, window.cycle)
+    and window.end.units == predicted(rhythm, window.cycle) + margin(rhythm, window.cycle)
+}
+
 // Returns the first window that the watch covered whole, and that so rules out the rhythm's period.
 pub fn Watch.covered_window(self, rhythm: Rhythm) -> Window? {
-  claim if result is some(window) {
-    @covers(rhythm, window.cycle)
-      and window.start.units == predicted(rhythm, window.cycle) - margin(rhythm, window.cycle)
-      and window.end.units == predicted(rhythm, window.cycle) + margin(rhythm, window.cycle)
-  }
-
-  claim if result is none {
-    every cycle: Int { not @covers(rhythm, cycle) }
-  }
+  claim if result is some(window) { @covers_window(rhythm, window) }
+  claim if result is none { not @rules_out(rhythm) }
 
   // Going forward from the reported dip, the shortest period gives a window's start and the longest
   // its end. Going back, it's the other way around.
