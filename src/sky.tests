@@ -1,3 +1,5 @@
+import math { pi }
+
 fn at(ra: RightAscension, dec: Declination) -> Position { Position { ra, dec } }
 
 // Mizar and Alcor are 11.8 arcminutes apart.
@@ -18,4 +20,34 @@ test "stars are near across the zero of right ascension, and across a pole" {
 
 test "the distance is the same both ways" (a: Position, b: Position) {
   expect a.arcseconds_to(b) == b.arcseconds_to(a)
+}
+
+// This goes by the straight line between two points on a sphere, and shares nothing with the code.
+fn arcseconds_by_chord(a: Position, b: Position) -> F64 {
+  (from, to) = (direction(a), direction(b))
+  chord = ((from.0 - to.0).powi(2) + (from.1 - to.1).powi(2) + (from.2 - to.2).powi(2)).sqrt()
+  2.0 * (chord / 2.0).asin() * 648_000.0 / pi
+}
+
+fn direction(position: Position) -> (F64, F64, F64) {
+  (ra, dec) = (F64(position.ra.units) * pi / 180e9, F64(position.dec.units) * pi / 180e9)
+  (dec.cos() * ra.cos(), dec.cos() * ra.sin(), dec.sin())
+}
+
+type Step = Degrees where -0.1 <= it <= 0.1
+
+test "a short distance is that along the chord" (here: Position, east: Step, north: Step) {
+  there = at((here.ra + east + 360) % 360, (here.dec + north).clamp(-90, 90))
+  expect (here.arcseconds_to(there) - arcseconds_by_chord(here, there)).abs() < 1e-6
+}
+
+// The proof of the search for neighbors leaves this to a test.
+test "stars whose declinations are over 150 arcseconds apart are never near" (
+  here: Position,
+  ra: RightAscension,
+) {
+  for north in [Degrees(0.041666667), -0.041666667, nearby_band, -nearby_band, 1, -1] {
+    dec = Declination.of(here.dec + north) else continue
+    expect not here.is_near(at(here.ra, dec)) and not here.is_near(at(ra, dec))
+  }
 }

@@ -44,3 +44,22 @@ test "flags follow a corrected position, nearest first" {
     expect thread.text_at("possible_stray_light.1.star.name") == "South"
   })
 }
+
+test "a neighbor is flagged once, on each thread that any of its reports agrees with" {
+  with_server(() => {
+    ann = sign_up("ann")
+    (faint, bright) = (add_star(ann, "Faint"), add_star(ann, "Bright", dec: 20.01))
+    alone = add_report(ann, faint, period: 7, day: 0)
+    first = add_report(ann, faint, period: 5, day: 0)
+    second = add_report(ann, faint, period: 20, day: 0)
+    _ = add_report(ann, bright, period: 11, day: 0)
+    binary = add_report(ann, bright, period: 40, day: 0)
+    _ = add_report(ann, bright, period: 60, day: 0)
+
+    thread = ann.get("/threads/{first}")
+    expect thread.int_at("reports.size") == 2 and thread.int_at("possible_stray_light.size") == 1
+    expect thread.text_at("possible_stray_light.0.report") == second
+    expect thread.text_at("possible_stray_light.0.link.report") == binary
+    expect ann.get("/threads/{alone}").int_at("possible_stray_light.size") == 0
+  })
+}

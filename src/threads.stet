@@ -92,6 +92,13 @@ spec fn Thread.has_no_dips(self, signal: [Report], watches: [NoDip]) -> Bool {
     and every at in 0..decisive.size { @no_dips[at].shows(decisive[at]) }
 }
 
+// The thread has a flag for just those neighbors on which a report agrees with one of its own.
+spec fn Thread.has_flags(self, signal: [Report], neighbors: [Neighbor]) -> Bool {
+  sharing = neighbors.filter(neighbor => neighbor.shares_rhythm(signal))
+  @possible_stray_light.size == sharing.size
+    and every at in 0..sharing.size { @possible_stray_light[at].is_true_of(signal, sharing[at]) }
+}
+
 fn list(_: SignedIn<Text>, request: Request, id: Str, wanted: pages.Wanted) -> Page<Thread> {
   database.read(request, state => {
     if not state.stars.has(id) { fail error.not_found() }
@@ -139,6 +146,7 @@ fn Evidence.new(state: State, star_id: Str) -> Evidence {
 fn Evidence.thread(self, signal: [Report]) -> Thread {
   require not signal.is_empty()
   claim result.has_reports(signal, @no_dips) and result.has_no_dips(signal, @no_dips)
+  claim result.has_flags(signal, @neighbors)
 
   decisive = @no_dips.filter(no_dip => rules_out_any(no_dip, signal))
   Thread {
