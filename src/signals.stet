@@ -15,7 +15,7 @@ fn are_linked(a: Report, b: Report) -> Bool {
 }
 
 // Each report but the first agrees with one before it.
-spec fn is_connected(signal: [Report]) -> Bool {
+pub spec fn is_connected(signal: [Report]) -> Bool {
   every later in 1..signal.size {
     any earlier in 0..later { agree(signal[earlier], signal[later]) }
   }
@@ -37,18 +37,23 @@ spec fn are_in_order(signals: [List<Report>]) -> Bool {
     }
 }
 
+pub spec fn are_signals_of(signals: [List<Report>], reports: [Report]) -> Bool {
+  (every signal in signals { not signal.is_empty() and is_connected(signal) })
+    and (every later in 0..signals.size {
+      every earlier in 0..later { are_apart(signals[earlier], signals[later]) }
+    })
+    // No report is lost, or shown twice.
+    and (every report: Report {
+      signals.sum(signal => copies(signal, report)) == copies(reports, report)
+    })
+    and if posts.are_oldest_first(reports) { are_in_order(signals) } else { true }
+}
+
 pub fn group(reports: [Report]) -> List<List<Report>> {
-  claim every signal in result { not signal.is_empty() and is_connected(signal) }
-  claim every later in 0..result.size {
-    every earlier in 0..later { are_apart(result[earlier], result[later]) }
+  claim are_signals_of(result, reports)
+  claim every signal in result {
+    every report in signal { reports.has(report) }
   }
-
-  // No report is lost, or shown twice.
-  claim every report: Report {
-    result.sum(signal => copies(signal, report)) == copies(reports, report)
-  }
-
-  claim if posts.are_oldest_first(reports) { are_in_order(result) }
 
   var signals = List<List<Report>>(), rest = copy reports
   while not rest.is_empty() {

@@ -44,6 +44,25 @@ pub data ThreadReport {
 // The earliest no-dip that rules out a report's period, and the window that it covered.
 pub data RuledOut { by: Text, window: Window }
 
+// All that the thread says of the signal is true of the board, and nothing is left out.
+spec fn Thread.is_true_of(self, signal: [Report], state: State, star_id: Str) -> Bool {
+  any evidence: Evidence {
+    evidence.is_all_on(state, star_id) and @follows_from(signal, evidence)
+  }
+}
+
+spec fn Thread.follows_from(self, signal: [Report], evidence: Evidence) -> Bool {
+  signal.first()?.id == @id
+    and @star == evidence.star
+    and @has_reports(signal, evidence.no_dips)
+    and @has_no_dips(signal, evidence.no_dips)
+    and @has_flags(signal, evidence.neighbors)
+}
+
+spec fn Thread.is_linked_up(self) -> Bool {
+  every at in 1..@reports.size { @reports[at].link is not none }
+}
+
 // The thread has the signal's reports as they were posted, in order.
 spec fn Thread.has_reports(self, signal: [Report], watches: [NoDip]) -> Bool {
   @reports.size == signal.size
@@ -109,17 +128,37 @@ fn list(_: SignedIn<Text>, request: Request, id: Str, wanted: pages.Wanted) -> P
 
 // Any report's id leads to its thread, so an address still works after two threads have merged.
 fn show(_: SignedIn<Text>, request: Request, id: Str) -> Thread {
-  database.read(request, state => {
-    star = error.found(state.reports.get(id)).star
-    on_its_star = signals_on(state, star)
-    signal = on_its_star.first_where(each => each.any(report => report.id == id))
-      else panic("every report is in a signal")
-    Evidence(state, star).thread(signal)
-  })
+  database.read(request, state => error.found(with_report(state, id)))
+}
+
+fn with_report(state: State, id: Str) -> Thread? {
+  claim (result is none) == (state.reports.row(id) is none)
+  claim if result is some(thread) and state.reports.row(id) is some(post) {
+    thread.reports.any(report => report.id == id)
+      and thread.is_linked_up()
+      and signals_on(state, post.star).any(signal => thread.is_true_of(signal, state, post.star))
+  }
+
+  star = (try state.reports.get(id)).star
+  on_its_star = signals_on(state, star)
+  signal = on_its_star.first_where(each => each.any(report => report.id == id))
+    else panic("every report is in a signal")
+  Evidence(state, star).thread(signal)
 }
 
 // Returns the star's threads whose ids come after `after`, oldest first.
 pub fn on_star(state: State, star: Str, after: Str, limit: Size) -> List<Thread> {
+  spec due = signals_on(state, star).filter(signal => signal[0].id > after)
+  claim result.size == min(due.size, limit)
+  claim every at in 0..result.size { result[at].is_true_of(due[at], state, star) }
+
+  // Nobody finds another star's report in their thread, or one that's there for no stated reason.
+  claim every thread in result {
+    every shown in thread.reports { state.reports.row(shown.id)?.star == star }
+  }
+
+  claim every thread in result { thread.is_linked_up() }
+
   wanted = signals_on(state, star).filter(signal => signal[0].id > after)
   if wanted.is_empty() { return [] }  // The feed may pass over many such stars.
 
@@ -128,13 +167,31 @@ pub fn on_star(state: State, star: Str, after: Str, limit: Size) -> List<Thread>
 }
 
 fn signals_on(state: State, star: Str) -> List<List<Report>> {
+  claim any reports: List<Report> {
+    posts.are_all_on_star(reports, state.reports, star) and signals.are_signals_of(result, reports)
+  }
+
+  claim every signal in result { not signal.is_empty() and signals.is_connected(signal) }
+  claim every signal in result {
+    every report in signal { state.reports.row(report.id)?.star == star }
+  }
+
   signals.group(posts.on_star(state.reports, star))
 }
 
 // What all the threads of one star draw on.
 type Evidence { star: StarView, no_dips: List<NoDip>, neighbors: List<Neighbor> }
 
+spec fn Evidence.is_all_on(self, state: State, star_id: Str) -> Bool {
+  state.stars.row(star_id) is some(star)
+    and @star == StarView { id: star_id, name: star.name, position: star.position }
+    and posts.are_all_on_star(@no_dips, state.no_dips, star_id)
+    and stray_light.are_neighbors(@neighbors, state, star_id, star.position)
+}
+
 fn Evidence.new(state: State, star_id: Str) -> Evidence {
+  claim result.is_all_on(state, star_id)
+
   star = state.star(star_id)
   Evidence {
     star: StarView(star_id, star),
@@ -145,8 +202,12 @@ fn Evidence.new(state: State, star_id: Str) -> Evidence {
 
 fn Evidence.thread(self, signal: [Report]) -> Thread {
   require not signal.is_empty()
-  claim result.has_reports(signal, @no_dips) and result.has_no_dips(signal, @no_dips)
-  claim result.has_flags(signal, @neighbors)
+  claim result.follows_from(signal, self)
+  claim if signals.is_connected(signal) { result.is_linked_up() }
+
+  prove every a: Report, b: Report { signals.agree(a, b) == signals.agree(b, a) } by {
+    link.agreement_is_mutual(a.content, b.content)
+  }
 
   decisive = @no_dips.filter(no_dip => rules_out_any(no_dip, signal))
   Thread {
