@@ -25,12 +25,12 @@
 - A period is above 0 and at most 100,000 days, and its uncertainty is less than it. A dip's uncertainty is at most 100,000 days. Either may be 0.
 - A Julian date is from 2,400,000 to 2,500,000, so a shortened one such as BTJD is refused. A tenth decimal place is refused, and not rounded.
 - A dip's time may be in the future, as in a prediction. A watch can't end more than 15 minutes from now.
-- If several ratios fit, the link states the simplest: that whose larger number is least, and then its smaller.
-- A thread's id is that of its earliest report. Each other report comes after one that it's linked to, and shows that link.
+- If several ratios fit, the link states the simplest: that whose larger number is least, and then its smaller. If both 2:3 and 3:2 fit, say, the report with the shorter period gets the smaller number. Equal periods go by the period's uncertainty, then the dip's time, then its uncertainty.
+- A thread's id is that of its earliest report. Next come those linked to it, oldest first, then those linked to the second, and so on. Each shows its link to the first one above it that it agrees with.
 - Only reported periods are ruled out. Such a report stays in its thread, keeps its links, and names the first no-dip posted that rules it out.
 - A watch that covers the reported dip itself rules the period out too, with `cycle` 0. Two watches are never added together.
 - A thread has only the no-dips that rule out one of its periods. The star's list has them all.
-- A thread has one flag for each nearby star on which a report agrees with one of its own, nearest first. Reports that are ruled out count too.
+- A thread has one flag for each nearby star on which a report agrees with one of its own, nearest first. It names the thread's first such report, and that star's oldest that agrees with it. Reports that are ruled out count too.
 - The feed begins with the star that has the latest post, and gives each star's threads oldest first. A new flag doesn't move a star up. A star whose posts change while the feed is being paged through may be missed or repeated in that pass.
 - A post can't be edited, only withdrawn. A member who leaves takes their posts and follows with them, and their stars stay. Leaving needs the password once a session is ten minutes old.
 - A star has at most 500 reports. A member has at most 50 on one star, and 2,000 in all. No-dips have the same limits, counted apart. A member keeps at most 2,000 stars and follows at most 2,000. A request past a limit gets 409.

@@ -1,5 +1,7 @@
 // Short ways to write a test's values.
+import math { pi }
 import ./rhythm { Days, JulianDate, Period, Rhythm, Uncertainty }
+import ./sky { Position }
 
 // Tests count days from Julian date 2460000, which was in February 2023.
 pub fn on_day(day: Days) -> JulianDate { day + 2_460_000 }
@@ -12,4 +14,16 @@ pub fn rhythm_of(period: (Period, Uncertainty), dip: (Days, Uncertainty)) -> Rhy
     dip_time: on_day(dip.0),
     dip_time_uncertainty: dip.1,
   }
+}
+
+// This goes by the straight line between two points on a sphere, and shares nothing with the code.
+pub fn arcseconds_by_chord(a: Position, b: Position) -> F64 {
+  (from, to) = (direction(a), direction(b))
+  chord = ((from.0 - to.0).powi(2) + (from.1 - to.1).powi(2) + (from.2 - to.2).powi(2)).sqrt()
+  2.0 * (chord / 2.0).asin() * 648_000.0 / pi
+}
+
+fn direction(position: Position) -> (F64, F64, F64) {
+  (ra, dec) = (F64(position.ra.units) * pi / 180e9, F64(position.dec.units) * pi / 180e9)
+  (dec.cos() * ra.cos(), dec.cos() * ra.sin(), dec.sin())
 }

@@ -1,4 +1,4 @@
-import math { pi }
+import ./samples { arcseconds_by_chord }
 
 fn at(ra: RightAscension, dec: Declination) -> Position { Position { ra, dec } }
 
@@ -20,18 +20,6 @@ test "stars are near across the zero of right ascension, and across a pole" {
 
 test "the distance is the same both ways" (a: Position, b: Position) {
   expect a.arcseconds_to(b) == b.arcseconds_to(a)
-}
-
-// This goes by the straight line between two points on a sphere, and shares nothing with the code.
-fn arcseconds_by_chord(a: Position, b: Position) -> F64 {
-  (from, to) = (direction(a), direction(b))
-  chord = ((from.0 - to.0).powi(2) + (from.1 - to.1).powi(2) + (from.2 - to.2).powi(2)).sqrt()
-  2.0 * (chord / 2.0).asin() * 648_000.0 / pi
-}
-
-fn direction(position: Position) -> (F64, F64, F64) {
-  (ra, dec) = (F64(position.ra.units) * pi / 180e9, F64(position.dec.units) * pi / 180e9)
-  (dec.cos() * ra.cos(), dec.cos() * ra.sin(), dec.sin())
 }
 
 type Step = Degrees where -0.1 <= it <= 0.1

@@ -1,0 +1,144 @@
+// Draws a board, and compares the server's replies about it with those of model.tests.
+import json { Json }
+import random { Rng }
+import server/scenarios { Reply, TestClient }
+import ./model { Board, Content, NoDip, Post, Report, Star, Thread }
+import ./rhythm { Days, Uncertainty }
+import ./samples { on_day, rhythm_of }
+import ./scenes { add_star, post_report, sign_up, with_server }
+import ./sky { Position }
+import ./watch { Watch }
+
+with scenarios
+
+// There are few of each value, so that reports often agree, and often only just.
+const periods: [Int] = [2, 3, 4, 5, 6, 7, 8, 9, 12, 16, 24]
+const uncertainties: [Days] = [0, 0, 0, 0, 0, 0.25, 0.25, 1]
+const watch_lengths: [Days] = [0.25, 0.5, 1, 2, 6]
+
+// From the first, the others are across the zero of right ascension, just near enough, just too
+// far, near only because the meridians narrow, and at the same declination but far away.
+const places: [Position] = [
+  Position { ra: 0.01, dec: 60 },
+  Position { ra: 359.97, dec: 60.01 },
+  Position { ra: 0.01, dec: 60.0416 },
+  Position { ra: 0.01, dec: 59.9583 },
+  Position { ra: 0.08, dec: 59.99 },
+  Position { ra: 10, dec: 60 },
+]
+
+fn pick<T: Copy + Owned>(edit rng: Rng, choices: [T]) -> T { choices[rng.below(choices.size)] }
+
+// The first member keeps all the stars.
+data Scene { members: List<TestClient>, board: Board, rng: Rng }
+
+fn Scene.new(seed: Int) -> Scene {
+  var scene = Scene {
+    members: [sign_up("ann"), sign_up("bo")],
+    board: Board {},
+    rng: random.new(seed),
+  }
+
+  for name in ["Vega", "Deneb", "Altair", "Mira"] {
+    position = pick(edit scene.rng, places)
+    id = add_star(scene.members[0], name, position.ra, position.dec)
+    scene.board.stars.push(Star { id, name, position })
+  }
+
+  scene
+}
+
+fn Scene.take_step(edit self) {
+  member = pick(edit @rng, @members)
+
+  // The first star gets most of the posts, so that its threads are long.
+  star = @board.stars[pick(edit @rng, [0, 0, 0, 1, 2, 3])].id
+  match @rng.below(16) {
+    0..=9 => @report(member, star)
+    10..=12 => @report_no_dip(member, star)
+    13..=14 => @withdraw(member)
+    else => @move_star()
+  }
+}
+
+fn Scene.report(edit self, member: TestClient, star: Str) {
+  period = (Days(pick(edit @rng, periods)), Uncertainty(pick(edit @rng, uncertainties)))
+  dip = (Days(@rng.below(13)), Uncertainty(pick(edit @rng, uncertainties)))
+  rhythm = rhythm_of(period, dip)
+  reply = post_report(member, star, rhythm)
+  @record(member, star, :report(rhythm), reply)
+
+  on_star = @board.stars.first_where(each => each.id == star) else panic("it was drawn from these")
+  expect read<Report>(reply) == @board.linked_reports_on(on_star).last()
+}
+
+fn Scene.report_no_dip(edit self, member: TestClient, star: Str) {
+  start = Days(0.25) * (@rng.below(160) - 60)
+  watch = Watch { start: on_day(start), end: on_day(start + pick(edit @rng, watch_lengths)) }
+  @record(member, star, :no_dip(watch), member.post("/stars/{star}/no-dips", json.encode(watch)))
+}
+
+data Accepted is Json { id: Text, posted_at: Moment }
+
+fn Scene.record(edit self, member: TestClient, star: Str, content: Content, reply: Reply) {
+  expect reply.status() == 201
+  Accepted { id, posted_at } = json.decode<Accepted>(reply.body)
+  @board.posts.push(Post { id, star, author: member.name, posted_at, content })
+}
+
+fn Scene.withdraw(edit self, member: TestClient) {
+  if @board.posts.is_empty() { return }
+  post = pick(edit @rng, @board.posts)
+  path = if post.content is :report(_) { "/reports/{post.id}" } else { "/no-dips/{post.id}" }
+  is_author = post.author == member.name
+  expect member.delete(path).status() == if is_author { 204 } else { 403 }
+  if is_author { @board.posts.retain(each => each.id != post.id) }
+}
+
+fn Scene.move_star(edit self) {
+  edit star = @board.stars[@rng.below(@board.stars.size)]
+  star.position = pick(edit @rng, places)
+  expect @members[0].put("/stars/{star.id}/position", json.encode(star.position)).status() == 200
+}
+
+// A field that the model doesn't know of fails the test.
+fn read<T: Json + Owned>(reply: Reply) -> T { json.decode_strict<T>(reply.body) }
+
+data Page<T> { items: List<T>, next: Text? }
+Page<T: Json> is Json
+
+fn read_pages<T: Json + Copy + Owned>(client: TestClient, path: Str, limit: Int) -> List<T> {
+  var items = List<T>(), from = ""
+  loop {
+    page = read<Page<T>>(client.get("{path}?limit={limit}&from={from}"))
+    expect page.items.size <= limit
+    items.extend(page.items)
+    from = page.next else return items
+    expect page.items.size == limit
+  }
+}
+
+fn Scene.compare(edit self) {
+  (reader, limit) = (pick(edit @rng, @members), pick(edit @rng, [1, 2, 3, 50]))
+  for star in @board.stars {
+    threads = @board.threads_on(star)
+    expect read_pages<Thread>(reader, "/stars/{star.id}/threads", limit) == threads
+    expect read_pages<NoDip>(reader, "/stars/{star.id}/no-dips", limit) == @board.no_dips_on(star)
+    for report in @board.linked_reports_on(star) {
+      expect read<Report>(reader.get("/reports/{report.id}")) == report
+      expect read<Thread>(reader.get("/threads/{report.id}"))
+        == threads.first_where(thread => thread.reports.any(shown => shown.id == report.id))
+    }
+  }
+}
+
+test "every reply about a drawn board is the model's" (seed: Int) {
+  set_time_limit(120s)
+  with_server(() => {
+    var scene = Scene(seed)
+    for _ in 0..3 {
+      for _ in 0..12 { scene.take_step() }
+      scene.compare()
+    }
+  })
+}

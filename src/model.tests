@@ -1,0 +1,201 @@
+// A slow, plain board, written from the rules in README.md and NOTES.md. It calls none of the
+// server's code, and searches where the server divides. board.tests compares the two.
+import json { Json }
+import ./rhythm { Days, Rhythm }
+import ./samples { arcseconds_by_chord }
+import ./sky { Position }
+import ./watch { Watch }
+
+// These are the replies as a client reads them.
+pub data Star is Json { id: Text, name: Text, position: Position }
+pub data NoDip is Json { id: Text, author: Text, posted_at: Moment, watch: Watch }
+pub data Link { report: Text, ratio: Text, is_timing_ambiguous: Bool }
+pub data Window { cycle: Int, start: Days, end: Days }
+pub data RuledOut { by: Text, window: Window }
+pub data Flag { star: Star, arcseconds: F64, report: Text, link: Link }
+
+pub data Report is Json {
+  id: Text,
+  star: Text,
+  author: Text,
+  posted_at: Moment,
+  rhythm: Rhythm,
+  links: List<Link>,
+}
+
+pub data ThreadReport {
+  id: Text,
+  author: Text,
+  posted_at: Moment,
+  rhythm: Rhythm,
+  link: Link?,
+  ruled_out: RuledOut?,
+}
+
+pub data Thread is Json {
+  id: Text,
+  star: Star,
+  reports: List<ThreadReport>,
+  no_dips: List<NoDip>,
+  possible_stray_light: List<Flag>,
+}
+
+pub type Content = report(Rhythm) | no_dip(Watch)
+pub data Post { id: Text, star: Text, author: Text, posted_at: Moment, content: Content }
+
+// Each list is oldest first.
+pub data Board { stars: List<Star> = [], posts: List<Post> = [] }
+
+// The searches go this many beats or periods from a dip, which is past any date that's drawn.
+const max_count = 100
+
+pub fn Board.reports_on(self, star: Star) -> List<Report> {
+  @posts.filter_map(post => {
+    :report(rhythm) = post.content else return none
+    if post.star != star.id { return none }
+    Report {
+      id: post.id,
+      star: star.id,
+      author: post.author,
+      posted_at: post.posted_at,
+      rhythm,
+      links: [],
+    }
+  })
+}
+
+pub fn Board.no_dips_on(self, star: Star) -> List<NoDip> {
+  @posts.filter_map(post => {
+    :no_dip(watch) = post.content else return none
+    if post.star != star.id { return none }
+    NoDip { id: post.id, author: post.author, posted_at: post.posted_at, watch }
+  })
+}
+
+pub fn Board.linked_reports_on(self, star: Star) -> List<Report> {
+  reports = @reports_on(star)
+  reports.map(report => Report { ..report, links: links(report, reports) })
+}
+
+pub fn Board.threads_on(self, star: Star) -> List<Thread> {
+  reports = @reports_on(star)
+  var threads = List<Thread>()
+  for report in reports {
+    if not threads.any(thread => thread.reports.any(shown => shown.id == report.id)) {
+      threads.push(@thread(star, signal_from(report, reports)))
+    }
+  }
+
+  threads
+}
+
+fn signal_from(first: Report, reports: [Report]) -> List<Report> {
+  var signal: List<Report> = [first]
+  for at in 0..reports.size {
+    for other in reports {
+      if at < signal.size and link(signal[at], other) is not none { signal.push_unique(other) }
+    }
+  }
+
+  signal
+}
+
+fn Board.thread(self, star: Star, signal: [Report]) -> Thread {
+  no_dips = @no_dips_on(star)
+  Thread {
+    id: signal[0].id,
+    star,
+    reports: List.filled_by(signal.size, at => ThreadReport {
+      id: signal[at].id,
+      author: signal[at].author,
+      posted_at: signal[at].posted_at,
+      rhythm: signal[at].rhythm,
+      link: links(signal[at], signal[..at]).first(),
+      ruled_out: no_dips.filter_map(no_dip => ruling(no_dip, signal[at].rhythm)).first(),
+    }),
+    no_dips: no_dips.filter(
+      no_dip => signal.any(report => ruling(no_dip, report.rhythm) is not none)
+    ),
+    possible_stray_light: @flags(star, signal),
+  }
+}
+
+fn Board.flags(self, star: Star, signal: [Report]) -> List<Flag> {
+  var flags = List<Flag>()
+  for other in @stars.sorted_by(each => arcseconds_by_chord(star.position, each.position)) {
+    distance = arcseconds_by_chord(star.position, other.position)
+    if other.id == star.id or distance > 150.0 { continue }
+    for report in signal {
+      found = links(report, @reports_on(other)).first() else continue
+      arcseconds = (distance * 100.0).round() / 100.0
+      flags.push(Flag { star: other, arcseconds, report: report.id, link: found })
+      break
+    }
+  }
+
+  flags
+}
+
+fn ruling(no_dip: NoDip, rhythm: Rhythm) -> RuledOut? {
+  for cycle in -max_count..=max_count {
+    due = rhythm.dip_time + rhythm.period * cycle
+    margin = rhythm.dip_time_uncertainty + rhythm.period_uncertainty * cycle.abs()
+    window = Window { cycle, start: due - margin, end: due + margin }
+    if no_dip.watch.start <= window.start and window.end <= no_dip.watch.end {
+      return RuledOut { by: no_dip.id, window }
+    }
+  }
+
+  none
+}
+
+fn links(report: Report, others: [Report]) -> List<Link> {
+  others.filter(other => other.id != report.id).filter_map(other => link(report, other))
+}
+
+fn link(ours: Report, theirs: Report) -> Link? {
+  for larger in 1..=4 {
+    for smaller in 1..=larger {
+      if larger.gcd(smaller) > 1 { continue }
+      both_ways = [(smaller, larger), (larger, smaller)]
+      for (m, n) in if ours.rhythm <= theirs.rhythm {
+        both_ways[..]
+      } else {
+        both_ways.reversed()
+      } {
+        counts = counts_that_fit(ours.rhythm, m, theirs.rhythm, n)
+        if counts > 0 {
+          return Link { report: theirs.id, ratio: "{m}:{n}", is_timing_ambiguous: counts > 1 }
+        }
+      }
+    }
+  }
+
+  none
+}
+
+// A whole number of beats that has to last from `least` to `most`.
+data Span { beats: Int, least: Days, most: Days }
+
+fn span(beats: Int, length: Days, uncertainty: Days) -> Span {
+  Span { beats, least: length - uncertainty, most: length + uncertainty }
+}
+
+// One beat suits all the spans unless one of them needs it longer than another allows.
+fn share_a_beat(spans: [Span]) -> Bool {
+  spans.all(a => spans.all(b => a.least * b.beats <= b.most * a.beats))
+}
+
+fn counts_that_fit(a: Rhythm, m: Int, b: Rhythm, n: Int) -> Int {
+  (first, second) =
+    (span(m, a.period, a.period_uncertainty), span(n, b.period, b.period_uncertainty))
+  if not share_a_beat([first, second]) { return 0 }
+
+  (gap, slack) = ((a.dip_time - b.dip_time).abs(), a.dip_time_uncertainty + b.dip_time_uncertainty)
+  var total = 0
+  for beats in 0..=max_count {
+    if share_a_beat([first, second, span(beats, gap, slack)]) { total += 1 }
+  }
+
+  total
+}
