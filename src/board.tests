@@ -1,8 +1,8 @@
 // Draws a board, and compares the server's replies about it with those of model.tests.
 import json { Json }
 import random { Rng }
-import server/scenarios { Reply, TestClient }
-import ./model { Board, Content, NoDip, Post, Report, Star, Thread }
+import server/scenarios { Reply, TestClient, power_loss, start, wait }
+import ./model { Board, Content, Follow, NoDip, Post, Report, Star, Thread }
 import ./rhythm { Days, Uncertainty }
 import ./samples { on_day, rhythm_of }
 import ./scenes { add_star, post_report, sign_up, with_server }
@@ -53,11 +53,18 @@ fn Scene.take_step(edit self) {
 
   // The first star gets most of the posts, so that its threads are long.
   star = @board.stars[pick(edit @rng, [0, 0, 0, 1, 2, 3])].id
-  match @rng.below(16) {
+  match @rng.below(24) {
     0..=9 => @report(member, star)
     10..=12 => @report_no_dip(member, star)
     13..=14 => @withdraw(member)
-    else => @move_star()
+    15 => @move_star()
+    16..=20 => @follow(member, star)
+    21 => @unfollow(member, star)
+    22 => @leave_and_rejoin()
+    else => {
+      power_loss()
+      start([])
+    }
   }
 }
 
@@ -73,8 +80,8 @@ fn Scene.report(edit self, member: TestClient, star: Str) {
 }
 
 fn Scene.report_no_dip(edit self, member: TestClient, star: Str) {
-  start = Days(0.25) * (@rng.below(160) - 60)
-  watch = Watch { start: on_day(start), end: on_day(start + pick(edit @rng, watch_lengths)) }
+  day = Days(0.25) * (@rng.below(160) - 60)
+  watch = Watch { start: on_day(day), end: on_day(day + pick(edit @rng, watch_lengths)) }
   @record(member, star, :no_dip(watch), member.post("/stars/{star}/no-dips", json.encode(watch)))
 }
 
@@ -101,6 +108,26 @@ fn Scene.move_star(edit self) {
   expect @members[0].put("/stars/{star.id}/position", json.encode(star.position)).status() == 200
 }
 
+fn Scene.follow(edit self, member: TestClient, star: Str) {
+  expect member.put("/follows/{star}", "").status() == 204
+  @board.follows.push_unique(Follow { member: member.name, star })
+}
+
+fn Scene.unfollow(edit self, member: TestClient, star: Str) {
+  expect member.delete("/follows/{star}").status() == 204
+  @board.follows.retain(each => each != Follow { member: member.name, star })
+}
+
+// Whoever takes a name that was given up starts with nothing.
+fn Scene.leave_and_rejoin(edit self) {
+  name = @members[1].name
+  expect @members[1].call("DELETE", "/me", "\{\"password\":\"{name} password\"}").status() == 204
+  wait(1m)
+  @board.posts.retain(post => post.author != name)
+  @board.follows.retain(each => each.member != name)
+  @members[1] = sign_up(name)
+}
+
 // A field that the model doesn't know of fails the test.
 fn read<T: Json + Owned>(reply: Reply) -> T { json.decode_strict<T>(reply.body) }
 
@@ -120,6 +147,11 @@ fn read_pages<T: Json + Copy + Owned>(client: TestClient, path: Str, limit: Int)
 
 fn Scene.compare(edit self) {
   (reader, limit) = (pick(edit @rng, @members), pick(edit @rng, [1, 2, 3, 50]))
+  for member in @members {
+    expect read_pages<Star>(member, "/follows", limit) == @board.followed_by(member.name)
+    expect read_pages<Thread>(member, "/feed", limit) == @board.feed_of(member.name)
+  }
+
   for star in @board.stars {
     threads = @board.threads_on(star)
     expect read_pages<Thread>(reader, "/stars/{star.id}/threads", limit) == threads
@@ -137,7 +169,7 @@ test "every reply about a drawn board is the model's" (seed: Int) {
   with_server(() => {
     var scene = Scene(seed)
     for _ in 0..3 {
-      for _ in 0..12 { scene.take_step() }
+      for _ in 0..18 { scene.take_step() }
       scene.compare()
     }
   })

@@ -43,8 +43,10 @@ pub data Thread is Json {
 pub type Content = report(Rhythm) | no_dip(Watch)
 pub data Post { id: Text, star: Text, author: Text, posted_at: Moment, content: Content }
 
-// Each list is oldest first.
-pub data Board { stars: List<Star> = [], posts: List<Post> = [] }
+pub data Follow { member: Text, star: Text }
+
+// The stars and posts are oldest first.
+pub data Board { stars: List<Star> = [], posts: List<Post> = [], follows: List<Follow> = [] }
 
 // The searches go this many beats or periods from a dip, which is past any date that's drawn.
 const max_count = 100
@@ -87,6 +89,21 @@ pub fn Board.threads_on(self, star: Star) -> List<Thread> {
   }
 
   threads
+}
+
+pub fn Board.followed_by(self, member: Str) -> List<Star> {
+  @stars.filter(star => @follows.has(Follow { member, star: star.id }))
+}
+
+pub fn Board.feed_of(self, member: Str) -> List<Thread> {
+  var by_latest_post = List<Star>()
+  for post in reverse @posts {
+    for star in @followed_by(member) {
+      if star.id == post.star { by_latest_post.push_unique(star) }
+    }
+  }
+
+  by_latest_post.flat_map(star => @threads_on(star))
 }
 
 fn signal_from(first: Report, reports: [Report]) -> List<Report> {
