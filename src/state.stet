@@ -114,6 +114,13 @@ pub State is saved_state.Stored {
     kept_only_author = tx.keeps_rule("only its author can make or withdraw a post", only_author)
     proved require kept_only_author
 
+    // Readers see the name and not the account. A user who isn't a member has only their id.
+    name = tx.members.get(tx.user_id)?.name else tx.user_id
+    own_name =
+      are_signed(before.reports, reports, name) and are_signed(before.no_dips, no_dips, name)
+    kept_own_name = tx.keeps_rule("a post bears its author's name", own_name)
+    proved require kept_own_name
+
     unedited = are_unedited(before.reports, reports) and are_unedited(before.no_dips, no_dips)
     kept_unedited = tx.keeps_rule("a post is never edited", unedited)
     proved require kept_unedited
@@ -138,6 +145,10 @@ fn are_changed_by_author<T: Copy + Owned + Equal>(
 ) -> Bool {
   after.all_old_rows(before, post => post.author == member)
     and after.all_new_values(before, post => post.author, author => author == member)
+}
+
+fn are_signed<T: Copy + Owned + Equal>(before: Posts<T>, after: Posts<T>, name: Str) -> Bool {
+  after.all_new_values(before, post => post.author_name, signed => signed == name)
 }
 
 fn are_unedited<T: Copy + Owned + Equal>(before: Posts<T>, after: Posts<T>) -> Bool {

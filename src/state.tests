@@ -93,15 +93,33 @@ test "only its author can make or withdraw a post" {
   expect not is_allowed("bo", state => state.no_dips.remove("hers"))
   expect is_allowed("bo", state => state.reports.put("new", report("bo", "vega")))
   expect not is_allowed("bo", state => state.reports.put("new", report("ann", "vega")))
+  expect is_allowed("bo", state => state.no_dips.put("new", no_dip("bo")))
+  expect not is_allowed("bo", state => state.no_dips.put("new", no_dip("ann")))
+}
+
+test "a post can't have another member's name, or their account under one's own name" {
+  for (author, author_name) in [("bo", "ann"), ("ann", "bo")] {
+    forged_report = Post { ..report("bo", "vega"), author, author_name }
+    forged_no_dip = Post { ..no_dip("bo"), author, author_name }
+    expect not is_allowed("bo", state => state.reports.put("new", forged_report))
+    expect not is_allowed("bo", state => state.no_dips.put("new", forged_no_dip))
+  }
 }
 
 test "a post is never edited" {
   edited = Post { ..report("ann", "vega"), content: rhythm_of((5, 0), (0, 0)) }
   expect not is_allowed("ann", state => state.reports.put("hers", edited))
+
+  longer = Post { ..no_dip("ann"), content: Watch { start: 2_460_000, end: 2_460_002 } }
+  expect not is_allowed("ann", state => state.no_dips.put("hers", longer))
 }
 
 test "a post is about a star on the board" {
   expect not is_allowed("ann", state => state.reports.put("new", report("ann", "nothing")))
+  expect not is_allowed("ann", state => state.no_dips.put("new", Post {
+    ..no_dip("ann"),
+    star: "nothing",
+  }))
 }
 
 test "a star has at most 500 posts, and a member 50 on one star and 2,000 in all" {
@@ -119,6 +137,8 @@ test "a star has at most 500 posts, and a member 50 on one star and 2,000 in all
     "bo",
     state => for i in 0..51 { state.reports.put("{i}", report("bo", "vega")) },
   )
+  expect is_allowed("bo", state => for i in 0..50 { state.no_dips.put("{i}", no_dip("bo")) })
+  expect not is_allowed("bo", state => for i in 0..51 { state.no_dips.put("{i}", no_dip("bo")) })
 }
 
 test "a member changes only their own follows, and has at most 2,000" {
