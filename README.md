@@ -60,9 +60,10 @@ The **window** for the dip that's k periods from the reported one is `dip_time +
 - A thread shows its signal's reports as they were posted. Each one's link is to the first above it that agrees, with its own period first in the ratio. Each is ruled out exactly when a no-dip covers one of its windows, and names the first such no-dip and that window. The thread has exactly the no-dips that rule out one of its periods.
 - The search for a star's neighbors finds those that a look at every star would, given the distances. A thread has a flag for exactly those on which a report agrees with one of its own, and the flag names such a pair and their link.
 - A star's threads are its signals, made from all of its stored reports and no-dips. A report from another star is never in one, and every report but the first shows a link. Any report's id leads to the thread that has it.
+- A member's feed doesn't depend on what anyone else follows.
 - No route saves a post under another member's account or name, edits a post, removes someone else's, or posts about an unknown star. None changes another member's follows or a star that they keep, removes or renames a star, or adds one under a name that's taken. These proofs trust the server library's store and sign-in, and the rules are also checked on every write.
 
 ## What's only tested
-That each route sends what those functions return, as JSON and in pages. Which spellings count as one name. Distances on the sky, and that near stars are also near in declination. That a star is flagged only once, and the nearest first. The feed's order and pages, and that follows are private. That accepted posts survive crashes and disk faults.
+That each route sends what those functions return, as JSON and in pages. Which spellings count as one name. Distances on the sky, and that near stars are also near in declination. That a star is flagged only once, and the nearest first. The feed's order and pages, and that no other route gives away what a member follows. That accepted posts survive crashes and disk faults.
 
 Quotas and the ranges of numbers are checked at run time. NOTES.md lists them.
