@@ -67,6 +67,22 @@ test "whatever fails, an accepted report is kept and a retry doesn't save it twi
   })
 }
 
+// The access test says that it can't try this with a member's ids.
+test "a session that has logged out can't post or withdraw in its member's name" with scenarios {
+  with_server(() => {
+    (ann, spare) = (sign_up("ann"), log_in("ann"))
+    star = add_star(ann, "Vega")
+    (report, no_dip) = (add_report(spare, star, period: 10, day: 0), add_no_dip(spare, star, 9, 11))
+    _ = spare.post("/logout", "")
+
+    expect post_report(spare, star, rhythm_of((5, 0), (0, 0))).status() == 401
+    for path in ["/reports/{report}", "/no-dips/{no_dip}"] {
+      expect spare.delete(path).status() == 401
+      expect ann.delete(path).status() == 204
+    }
+  })
+}
+
 test "an old session needs the password to delete the account" with scenarios {
   with_server(() => {
     ann = sign_up("ann")

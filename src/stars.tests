@@ -1,3 +1,4 @@
+import tasks
 import server/scenarios { anonymous }
 import ./scenes { post_star, sign_up, with_server }
 
@@ -30,6 +31,18 @@ test "a name that was pasted with another kind of space is the same star" {
       expect ann.get("/stars?name={name.percent_encode()}").text_at("items.0.id") == star
       expect post_star(ann, space).status() == 400
     }
+  })
+}
+
+test "of those who add one star at the same time, just one succeeds" {
+  with_server(() => {
+    tries = [(sign_up("ann"), "TIC 1"), (sign_up("bo"), "tic\u{a0}1"), (sign_up("cy"), "TIC\t1")]
+    statuses = simulate(
+      only: [],
+      () => tasks.map(tries, ((member, name)) => post_star(member, name).status()),
+    )
+    expect statuses.sorted() == [201, 409, 409]
+    expect tries[0].0.get("/stars").int_at("items.size") == 1
   })
 }
 
