@@ -107,14 +107,6 @@ fn simplest(a: Rhythm, b: Rhythm) -> Link? {
 
 spec fn inverse(ratio: Ratio) -> Ratio { Ratio { first: ratio.second, second: ratio.first } }
 
-proof fn count_is_mutual(beats: Int, a: Rhythm, b: Rhythm, ratio: Ratio) {
-  claim can_be_apart(beats, a, b, ratio) == can_be_apart(beats, b, a, inverse(ratio))
-
-  prove every beat: Beat {
-    explains(beat, beats, a, b, ratio) == explains(beat, beats, b, a, inverse(ratio))
-  }
-}
-
 proof fn ratio_is_mutual(a: Rhythm, b: Rhythm, ratio: Ratio) {
   claim agree_at(a, b, ratio) == agree_at(b, a, inverse(ratio))
   claim several_counts_fit(a, b, ratio) == several_counts_fit(b, a, inverse(ratio))
@@ -122,8 +114,6 @@ proof fn ratio_is_mutual(a: Rhythm, b: Rhythm, ratio: Ratio) {
 
   prove every beats: Int {
     can_be_apart(beats, a, b, ratio) == can_be_apart(beats, b, a, inverse(ratio))
-  } by {
-    count_is_mutual(beats, a, b, ratio)
   }
 }
 

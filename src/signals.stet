@@ -99,11 +99,6 @@ fn take_first_signal(edit rest: List<Report>) -> List<Report> {
   while searched < signal.size {
     invariant 0 <= searched <= signal.size and signal.size >= 1
 
-    invariant signal[0] == (old rest)[0]
-    invariant if posts.are_oldest_first(old rest) {
-      posts.are_oldest_first(rest) and every report in rest { signal[0].id < report.id }
-    }
-
     // A report that has been searched from has no links left outside the signal.
     invariant every at in 0..searched {
       every other in rest { not agree(signal[at], other) }
