@@ -53,17 +53,38 @@ Two reports **agree** at a ratio m:n, in lowest terms and from 1 to 4, if one un
 The **window** for the dip that's k periods from the reported one is `dip_time + k × period`, give or take `dip_time_uncertainty + |k| × period_uncertainty`.
 
 ## What's proved
-- Comparing two reports gives a link exactly when they agree. The link's ratio is the simplest at which they do, it's marked ambiguous exactly when more than one whole number fits the timing, and both sides get the same link. So two honest reports of one planet, at such a ratio, always get one.
+**Links**
+- Comparing two reports gives a link exactly when they agree. So two honest reports of one planet, at such a ratio, always get one.
+- No simpler ratio than the link's fits, it's marked ambiguous exactly when more than one whole number fits the timing, and both sides get the same link.
 - A report shows a link to every other report on its star that agrees with it, and to no others. The ratio is written with its own period first.
+
+**No-dips**
 - A watch rules out a period exactly when it covers a whole window. A planet with any period and timing within the uncertainties would then have dipped during it.
-- Sorting a list of reports into signals puts each in exactly one. A chain of reports that agree connects each signal, and no report agrees with one in a later signal. Each begins with its earliest report, and they're in the order of those.
-- A thread shows its signal's reports as they were posted. Each one's link is to the first above it that agrees, with its own period first in the ratio. Each is ruled out exactly when a no-dip covers one of its windows, and names the first such no-dip and that window. The thread has exactly the no-dips that rule out one of its periods.
-- The search for a star's neighbors finds those that a look at every star would, given the distances. A thread has a flag for exactly those on which a report agrees with one of its own, and the flag names such a pair and their link.
-- A star's threads are its signals, made from all of its stored reports and no-dips. A report from another star is never in one, and every report but the first shows a link. Any report's id leads to the thread that has it.
+- A report in a thread is ruled out exactly when a no-dip on its star does that. It names the first such no-dip, and a window that it covered.
+- A thread has exactly the no-dips that rule out one of its periods.
+
+**Threads**
+- Each of a star's stored reports is in exactly one of its threads, as it was posted, and its id leads there. No other star's report is in one.
+- Reports in two threads of one star never agree. Every report but a thread's first shows its link to the first one above it that agrees, with its own period first.
+- A thread's id is that of its earliest report, and a star's threads are in the order of those.
+
+**Stray light**
+- The search for a star's neighbors finds those that a look at every star would. This takes the distances as given, and that stars within 150 arcseconds are as close in declination.
+- A thread has a flag for exactly those neighbors on which a report agrees with one of its own. The flag names such a pair, and their link.
+
+**Members**
+- No route saves a post under another member's account or name, edits a post, removes someone else's, or posts about an unknown star. None changes another member's follows or a star that they keep, removes or renames a star, or adds one under a name that's taken. These rules are also checked on every write.
 - A member's feed doesn't depend on what anyone else follows.
-- No route saves a post under another member's account or name, edits a post, removes someone else's, or posts about an unknown star. None changes another member's follows or a star that they keep, removes or renames a star, or adds one under a name that's taken. These proofs trust the server library's store and sign-in, and the rules are also checked on every write.
+
+The proofs trust the server library's store and sign-in. Apart from the rules on writes, they stop at the functions that build a report, a thread or the feed, and say nothing of a request that panics or runs out of time.
 
 ## What's only tested
-That each route sends what those functions return, as JSON and in pages. Which spellings count as one name. Distances on the sky, and that near stars are also near in declination. That a star is flagged only once, and the nearest first. The feed's order and pages, and that no other route gives away what a member follows. That accepted posts survive crashes and disk faults.
+src/board.tests draws small boards, with withdrawals, members who leave and power failures, and compares the replies with those of a plain model. It and the other tests cover:
+- That a route saves what was sent, calls those functions for the right star and member, and sends their answers as JSON and in pages.
+- Which threads the feed has, and their order. That no other route gives away what a member follows.
+- Distances on the sky, and that near stars are near in declination. That a star is flagged only once, and the nearest first.
+- The choices that NOTES.md makes among true answers: the order of a thread's later reports, a tie between a ratio and its inverse, and the pair that a flag names. That the window shown is the first one covered.
+- Which spellings count as one star's name.
+- That accepted posts survive crashes and power failures, and accepted reports disk faults too.
 
-Quotas and the ranges of numbers are checked at run time. NOTES.md lists them.
+Quotas, the ranges of numbers and that a watch is over are checked at run time. NOTES.md lists them.
