@@ -34,6 +34,17 @@ test "a name that was pasted with another kind of space is the same star" {
   })
 }
 
+test "a control character or a blank doesn't make a name new, or visible" {
+  with_server(() => {
+    ann = sign_up("ann")
+    _ = post_star(ann, "TIC 1")
+    for unseen in ["\u{0}", "\u{1}", "\u{7f}", "\u{fff9}", "\u{2800}"] {
+      expect post_star(ann, "TIC{unseen}1").status() == 409
+      expect post_star(ann, unseen).status() == 400
+    }
+  })
+}
+
 test "of those who add one star at the same time, just one succeeds" {
   with_server(() => {
     tries = [(sign_up("ann"), "TIC 1"), (sign_up("bo"), "tic\u{a0}1"), (sign_up("cy"), "TIC\t1")]
