@@ -39,13 +39,29 @@ fn add_star(edit state: State, name: Str, keeper: Str) {
 expect name_key(" TIC  123") == name_key("tic123")
 expect name_key("BD+20 307") != name_key("BD-20 307")
 
-test "no space of any kind changes a name's key" (start: Text, end: Text) {
-  spaces = unicode.property_ranges("White_Space") else panic("Unicode has this property")
-  for range in spaces.chunks(2) {
+fn chars_with(property: Str) -> List<Char> {
+  ranges = unicode.property_ranges(property) else panic("Unicode has this property")
+  var chars = List<Char>()
+  for range in ranges.chunks(2) {
     for code in range[0]..=range[1] {
-      space = Char.of(u32(code)) else panic("a space is a character")
-      expect name_key("{start}{space}{end}") == name_key("{start}{end}")
+      chars.push(Char.of(u32(code)) else panic("no surrogate has this property"))
     }
+  }
+
+  chars
+}
+
+test "no space or control of any kind changes a name's key" (start: Text, end: Text) {
+  for unseen in chars_with("White_Space") + chars_with("Control") + chars_with("Format") {
+    expect name_key("{start}{unseen}{end}") == name_key("{start}{end}")
+  }
+}
+
+test "a character counts in a name just if it can be seen" {
+  ignorable = Set.of(chars_with("Default_Ignorable_Code_Point"))
+  for char in ignorable { expect name_key("{char}").is_empty() }
+  for char in chars_with("Letter") + chars_with("Number") + chars_with("Punctuation") {
+    expect name_key("{char}").is_empty() == ignorable.has(char)
   }
 }
 
