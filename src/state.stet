@@ -25,10 +25,19 @@ pub fn Star.may_be_corrected_by(self, member: Str) -> Bool { @keeper is none or 
 pub fn name_key(name: Str) -> Text {
   var visible = ""
   for char in name.chars {
-    if not char.is_space() and not unicode.is_default_ignorable(char) { visible.push_char(char) }
+    if is_visible(char) { visible.push_char(char) }
   }
 
   unicode.name_key(visible)
+}
+
+const braille_blank: Char = '\u{2800}'
+
+fn is_visible(char: Char) -> Bool {
+  not char.is_space()
+    and not unicode.is_default_ignorable(char)
+    and unicode.category(char) is not (:control | :format)
+    and char != braille_blank
 }
 
 pub data StarIndexes {
