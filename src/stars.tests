@@ -45,6 +45,19 @@ test "a control character or a blank doesn't make a name new, or visible" {
   })
 }
 
+test "a name that was pasted from a typeset page is the same star" {
+  with_server(() => {
+    ann = sign_up("ann")
+    for (typed, pasted) in [("BD-20 307", "BD\u{2212}20 307"), ("π1 Gru", "π¹ Gru")] {
+      star = post_star(ann, typed).text_at("id")
+      expect post_star(ann, pasted).status() == 409
+      expect ann.get("/stars?name={pasted.percent_encode()}").text_at("items.0.id") == star
+    }
+
+    for other in ["BD+20 307", "π² Gru"] { expect post_star(ann, other).status() == 201 }
+  })
+}
+
 test "of those who add one star at the same time, just one succeeds" {
   with_server(() => {
     tries = [(sign_up("ann"), "TIC 1"), (sign_up("bo"), "tic\u{a0}1"), (sign_up("cy"), "TIC\t1")]
