@@ -65,6 +65,21 @@ test "a character counts in a name just if it can be seen" {
   }
 }
 
+test "every dash in a name is a hyphen, and nothing else on a keyboard is" {
+  for dash in chars_with("Dash") { expect name_key("BD{dash}20") == name_key("BD-20") }
+  for char in chars_with("ASCII") {
+    expect (name_key("BD{char}20") == name_key("BD-20")) == (char == '-')
+  }
+}
+
+test "a raised, wide or styled character in a name is the plain one" {
+  for kind in ["Letter", "Number", "Punctuation", "Symbol"] {
+    for char in chars_with(kind) {
+      expect name_key("{char}") == name_key(unicode.nfkc("{char}"))
+    }
+  }
+}
+
 test "a new star's name isn't another's" {
   expect is_allowed("bo", state => add_star(edit state, "vega 2", "bo"))
   expect not is_allowed("bo", state => add_star(edit state, "VE\u{a0}GA", "bo"))
