@@ -7,7 +7,7 @@
 - **Should a vague report join two threads?** It does if it agrees with a report in each, until it's withdrawn. Nobody moderates the board.
 - **Does a window include the dip's length?** No, since the spec's reports give none. A member can add half of it to the uncertainty of the dip's time.
 - **What does a follower follow?** A star, and so every signal on it, including those found later.
-- **Should stars that were already added twice be merged?** A board may hold "TIC 1" both with a plain space and with a no-break space or a tab. Both stay, each with its own threads, and a search finds both. No further one can be added.
+- **Should stars that were already added twice be merged?** An older board may hold one name in two spellings, such as "BD-20 307" with a hyphen and with a minus sign. Both stay, each with its own threads, which flag each other as stray light. A search finds both. No further one can be added.
 
 ## Rules that must always hold
 1. My report is linked to another only when both period and timing agree within our stated uncertainties. If they do agree, on one star, we're linked.
@@ -20,7 +20,7 @@
 
 ## Other rules
 - Anyone may join. Every member sees every post and its author's name, but not what others follow.
-- A star's name takes up to 100 bytes, and is unique apart from case, spaces of any kind and invisible characters. It needs a visible one. Two catalog names for one star count as two nearby stars.
+- A star's name takes up to 100 bytes, and is unique apart from case, spaces of any kind, invisible characters, the kind of dash or minus, and raised, wide or styled forms such as "¹". It needs a visible character. Letters of different scripts stay different, even if they look alike. Two catalog names for one star count as two nearby stars.
 - The member who adds a star is its keeper, and only they can correct its position. Once they've left, the next member to correct it becomes its keeper.
 - A period is above 0 and at most 100,000 days, and its uncertainty is less than it. A dip's uncertainty is at most 100,000 days. Either may be 0.
 - A Julian date is from 2,400,000 to 2,500,000, so a shortened one such as BTJD is refused. A tenth decimal place is refused, and not rounded.

@@ -19,16 +19,25 @@ pub data Star { name: StarName, position: Position, keeper: Text? }
 
 pub fn Star.may_be_corrected_by(self, member: Str) -> Bool { @keeper is none or @keeper == member }
 
-// Catalog names are spelled loosely, so "TIC 123" and "tic123" have the same key, whatever kind of
-// space or invisible character was pasted with them. Signs and dots count, since "BD+20 307" and
-// "BD-20 307" are different stars.
+// Catalog names are spelled loosely, so "TIC 123" and "tic123" have the same key, however they were
+// typeset and whatever invisible character was pasted with them. Signs and dots count, since
+// "BD+20 307" and "BD-20 307" are different stars.
 pub fn name_key(name: Str) -> Text {
-  var visible = ""
-  for char in name.chars {
-    if is_visible(char) { visible.push_char(char) }
+  var plain = ""
+  for char in unicode.nfkd(name).chars {
+    if is_visible(char) {
+      plain.push_char(if is_dash(char) { '-' } else { char })
+    }
   }
 
-  unicode.name_key(visible)
+  unicode.name_key(plain)
+}
+
+const minus_sign: Char = '\u{2212}'
+const swung_dash: Char = '\u{2053}'
+
+fn is_dash(char: Char) -> Bool {
+  unicode.category(char) is :dash_punctuation or char == minus_sign or char == swung_dash
 }
 
 const braille_blank: Char = '\u{2800}'
@@ -49,7 +58,7 @@ pub data StarIndexes {
 pub StarIndexes is store.Indexes<Text, Star> {
   fn add_keys(edit self, _id: Text, star: Star) {
     // A rule keeps new names unique. A unique index would stop the server from starting on a board
-    // that took one name twice, back when only plain spaces were ignored.
+    // that took one name twice, back when fewer spellings had the same key.
     @name.add(name_key(star.name))
     @declination.add(star.position.dec.units)
     if star.keeper is some(keeper) { @keeper.add(keeper) }
