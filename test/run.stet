@@ -1,5 +1,6 @@
-// Runs the built server with as many posts as two neighboring stars can have, and kills it. This
-// starts in an empty folder, with the program's path in PROGRAM and its address in URL.
+// Runs the built server with as many posts as two neighboring stars can have, and kills it. Then
+// one member crowds another's star. This starts in an empty folder, with the program's path in
+// PROGRAM and its address in URL.
 import exec
 import json { Json }
 import settings
@@ -27,6 +28,7 @@ data Threads is Json { items: List<Thread> }
 
 const member_count = 10
 const posts_per_member = 50
+const stars_per_member = 2_000
 
 // Starts the server, and waits until it says that it's ready.
 fn start() -> exec.Child {
@@ -44,13 +46,15 @@ fn sign_up(url: Url, name: Str) -> web.Client {
   web.Client { ..guest, auth: web.bearer_from_secret(copy token, url) }
 }
 
+fn add_star(member: web.Client, name: Str, ra: Int) -> Text {
+  place = json.object().put("ra", ra).put("dec", 20)
+  body = json.object().put("name", name).object("position", place).finish()
+  member.post_json<Saved>("/stars", body).id
+}
+
 // Half of the reports are at half the period, and each no-dip rules those out.
 fn add_full_star(members: [web.Client], name: Str) -> Text {
-  place = json.object().put("ra", 10).put("dec", 20)
-  star = members[0].post_json<Saved>(
-    "/stars",
-    json.object().put("name", name).object("position", place).finish(),
-  ).id
+  star = add_star(members[0], name, ra: 10)
   for member in members {
     for number in 0..posts_per_member {
       rhythm = Rhythm {
@@ -66,6 +70,27 @@ fn add_full_star(members: [web.Client], name: Str) -> Text {
   }
 
   star
+}
+
+fn add_report(member: web.Client, star: Str, period: Days, period_uncertainty: Days) {
+  rhythm = Rhythm { period, period_uncertainty, dip_time: 2_460_000, dip_time_uncertainty: 0 }
+  _ = member.post_json<Saved>("/stars/{star}/reports", json.encode(rhythm))
+}
+
+// The pest puts all of their stars on one spot, each with a report that agrees with every thread
+// there. The follower's client takes a reply of up to 16 MiB.
+fn read_crowded_feed(follower: web.Client, pest: web.Client) {
+  star = add_star(follower, "Crowded", ra: 50)
+  _ = follower.request("/follows/{star}", web.Request { method: "PUT" })
+  for number in 0..posts_per_member { add_report(follower, star, Days(1_000 + number), 0) }
+  for number in 0..stars_per_member {
+    add_report(pest, add_star(pest, "Decoy {number}", ra: 50), 1_000, 999)
+  }
+
+  threads = follower.get_json<Threads>("/feed?limit=50").items
+  if threads.count(thread => not thread.possible_stray_light.is_empty()) != 50 {
+    panic("a crowded star's threads aren't all in the feed, and flagged")
+  }
 }
 
 fn main() {
@@ -86,6 +111,8 @@ fn main() {
   if thread.possible_stray_light.map(flag => flag.star.id) != [neighbor] {
     panic("the neighbor isn't flagged")
   }
+
+  read_crowded_feed(members[0], sign_up(url, "pest"))
 
   // On Windows, :term is a kill.
   stopped = exec.stop(server, :term, 10s)
