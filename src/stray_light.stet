@@ -50,6 +50,10 @@ pub spec fn are_neighbors(
 pub fn neighbors(state: State, star_id: Str, position: Position) -> List<Neighbor> {
   claim are_neighbors(result, state, star_id, position)
 
+  // However much others post nearby, there's a limit to what a thread is compared with. The last
+  // neighbor may take it past that, by the quota of one star.
+  claim every at in 0..result.size { result[..at].sum(neighbor => neighbor.reports.size) < 2_000 }
+
   band = state.stars
     .all_by(it => it.declination)
     .from((position.dec - nearby_band).units)

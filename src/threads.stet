@@ -159,6 +159,9 @@ pub fn on_star(state: State, star: Str, after: Str, limit: Size) -> List<Thread>
 
   claim every thread in result { thread.is_linked_up() }
 
+  // However many stars others put nearby, a thread is small enough to send.
+  claim every thread in result { thread.possible_stray_light.size <= 200 }
+
   wanted = signals_on(state, star).filter(signal => signal[0].id > after)
   if wanted.is_empty() { return [] }  // The feed may pass over many such stars.
 
