@@ -47,6 +47,8 @@ All but `/join`, `/login` and `/healthz` need a member's token.
 
 Periods and uncertainties are in days, and times are full barycentric Julian dates. A number has at most nine decimal places. A list has `items` and `next`. Pass that as `?from=` for the following page, and `?limit=` for up to 50 items in place of 20.
 
+On a crowded part of the sky, a thread's flags cover only the nearest stars, and it has a `next_neighbor`. Pass that as `GET /threads/:id?from_neighbor=` for the same thread with the flags of the following ones.
+
 ## How reports are compared
 Two reports **agree** at a ratio m:n, in lowest terms and from 1 to 4, if one underlying period goes m times into the first period, n times into the second, and a whole number of times into the time between their dips, all within the stated uncertainties. A link has `is_timing_ambiguous` if more than one whole number fits, which makes the timing weak evidence.
 
@@ -69,8 +71,9 @@ The **window** for the dip that's k periods from the reported one is `dip_time +
 - A thread's id is that of its earliest report, and a star's threads are in the order of those.
 
 **Stray light**
-- The search for a star's neighbors finds those that a look at every star would. This takes the distances as given, and that stars within 150 arcseconds are as close in declination.
-- A thread has a flag for exactly those neighbors on which a report agrees with one of its own. The flag names such a pair, and their link.
+- The search for a star's neighbors finds every one with a report that a look at all the stars would. This takes the distances as given, and that stars within 150 arcseconds are as close in declination.
+- One reply looks at a batch of up to 200 of them, and takes no more once they have 2,000 reports. It stops early only then, and says where the next batch starts, so none is skipped.
+- A thread has a flag for exactly those in the batch on which a report agrees with one of its own. The flag names such a pair, and their link.
 
 **Members**
 - No route saves a post under another member's account or name, edits a post, removes someone else's, or posts about an unknown star. None changes another member's follows or a star that they keep, removes or renames a star, or adds one under a name that's taken. These rules are also checked on every write.

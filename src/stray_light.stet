@@ -15,44 +15,25 @@ spec fn is_surely_near(here: Position, there: Position) -> Bool {
   here.is_near(there) and (here.dec.units - there.dec.units).abs() * 3600 <= 150 * 1_000_000_000
 }
 
-// It's another star of the board, is near, and has all of that star's reports.
-spec fn Neighbor.is_true_of(self, state: State, star_id: Str, position: Position) -> Bool {
-  @star.id != star_id
-    and state.stars.row(@star.id) is some(star)
-    and @star.name == star.name
-    and @star.position == star.position
-    and position.is_near(star.position)
-    and posts.are_all_on_star(@reports, state.reports, @star.id)
-}
-
+// A star with no reports can't share a rhythm, so it doesn't count.
 spec fn is_neighbor(state: State, star_id: Str, position: Position, other: Str) -> Bool {
   other != star_id
     and state.stars.row(other) is some(star)
     and is_surely_near(position, star.position)
+    and any report: Text { state.reports.row(report)?.star == other }
 }
 
-// These are the stars that a look at every one on the board would find.
-pub spec fn are_neighbors(
-  found: [Neighbor],
-  state: State,
-  star_id: Str,
-  position: Position,
-) -> Bool {
-  (every neighbor in found { neighbor.is_true_of(state, star_id, position) })
-    and every other: Text {
-      if is_neighbor(state, star_id, position, other) {
-        any neighbor in found { neighbor.star.id == other }
-      }
-    }
+spec fn is_other_near_star(state: State, star_id: Str, position: Position, other: Str) -> Bool {
+  other != star_id and state.stars.row(other) is some(star) and position.is_near(star.position)
 }
 
-// The nearest is first.
-pub fn neighbors(state: State, star_id: Str, position: Position) -> List<Neighbor> {
-  claim are_neighbors(result, state, star_id, position)
-
-  // However much others post nearby, there's a limit to what a thread is compared with. The last
-  // neighbor may take it past that, by the quota of one star.
-  claim every at in 0..result.size { result[..at].sum(neighbor => neighbor.reports.size) < 2_000 }
+// The nearest is first, and of two that are as near, the older.
+fn neighbor_ids(state: State, star_id: Str, position: Position) -> List<Text> {
+  // These are the stars that a look at every one on the board would find.
+  claim every id in result { is_other_near_star(state, star_id, position, id) }
+  claim every other: Text {
+    if is_neighbor(state, star_id, position, other) { result.has(other) }
+  }
 
   band = state.stars
     .all_by(it => it.declination)
@@ -63,26 +44,102 @@ pub fn neighbors(state: State, star_id: Str, position: Position) -> List<Neighbo
     if is_neighbor(state, star_id, position, other) { band.rows_left().get(other) is not none }
   }
 
-  var found = List<Neighbor>()
+  var found = List<(F64, Text)>()
   for row in band {
-    invariant every neighbor in found { neighbor.is_true_of(state, star_id, position) }
+    invariant every (_, id) in found { is_other_near_star(state, star_id, position, id) }
     invariant every other: Text {
       if is_neighbor(state, star_id, position, other) and _rest.rows_left().get(other) is none {
-        any neighbor in found { neighbor.star.id == other }
+        any (_, id) in found { id == other }
       }
     }
 
     (id, star) = (row.key(), row.value())
     if id == star_id or not position.is_near(star.position) { continue }
-    found.push(Neighbor {
-      star: StarView(id, star),
-      arcseconds: position.arcseconds_to(star.position),
-      reports: posts.on_star(state.reports, id),
-    })
+    if state.reports.count_by(it => it.star, id) == 0 { continue }
+    found.push((position.arcseconds_to(star.position), id))
   }
 
-  found.sort_by(neighbor => neighbor.arcseconds)
-  found
+  found.sort_by(((arcseconds, id)) => (arcseconds, id[..]))
+  found.map(((_, id)) => id)
+}
+
+// It has that star's name and place, and all of its reports.
+spec fn Neighbor.is_true_of(self, state: State, id: Str) -> Bool {
+  state.stars.row(id) is some(star)
+    and @star == StarView { id, name: star.name, position: star.position }
+    and posts.are_all_on_star(@reports, state.reports, id)
+}
+
+fn Neighbor.new(state: State, id: Str, seen_from: Position) -> Neighbor {
+  claim result.is_true_of(state, id)
+
+  star = state.star(id)
+  Neighbor {
+    star: StarView(id, star),
+    arcseconds: seen_from.arcseconds_to(star.position),
+    reports: posts.on_star(state.reports, id),
+  }
+}
+
+// Any member can add stars to a spot, so one reply looks at only so many. If there are more, `next`
+// is where the following batch starts among the star's neighbors.
+pub data Batch { neighbors: List<Neighbor>, next: Size? }
+
+const max_batch_stars = 200
+const max_batch_reports = 2_000
+
+spec fn report_count(neighbors: [Neighbor]) -> Int {
+  neighbors.sum(neighbor => neighbor.reports.size)
+}
+
+// It skips no neighbor, and stops short of the last only if it's full, and says so.
+pub spec fn Batch.is_true_of(
+  self,
+  state: State,
+  star_id: Str,
+  position: Position,
+  from: Size,
+) -> Bool {
+  ids = neighbor_ids(state, star_id, position)
+  end = from + @neighbors.size
+  (every at in 0..@neighbors.size {
+    from + at < ids.size and @neighbors[at].is_true_of(state, ids[from + at])
+  })
+    and match @next {
+      none => end >= ids.size
+      some(next) =>
+        next == end < ids.size and (@neighbors.size == 200 or report_count(@neighbors) >= 2_000)
+    }
+}
+
+pub fn Batch.new(state: State, star_id: Str, position: Position, from: Size) -> Batch {
+  claim result.is_true_of(state, star_id, position, from)
+
+  // A reader who isn't told of more neighbors has missed none.
+  claim every other: Text {
+    if from == 0 and result.next is none and is_neighbor(state, star_id, position, other) {
+      any neighbor in result.neighbors { neighbor.star.id == other }
+    }
+  }
+
+  // However much others post nearby, there's a limit to what a thread is compared with. The last
+  // neighbor may take it past that, by the quota of one star.
+  claim result.neighbors.size <= 200
+  claim every at in 0..result.neighbors.size { report_count(result.neighbors[..at]) < 2_000 }
+
+  ids = neighbor_ids(state, star_id, position)
+  var neighbors = List<Neighbor>(), reports = 0
+  for at in min(from, ids.size)..ids.size {
+    if neighbors.size == max_batch_stars or reports >= max_batch_reports {
+      return Batch { neighbors, next: at }
+    }
+
+    neighbor = Neighbor(state, ids[at], seen_from: position)
+    reports += neighbor.reports.size
+    neighbors.push(neighbor)
+  }
+
+  Batch { neighbors, next: none }
 }
 
 // `report` is one of the signal's, and `link` leads from it to one on the other star. A flag

@@ -1,4 +1,8 @@
-import server/scenarios
+import server/scenarios { TestClient }
+import ./posts { Post }
+import ./samples { rhythm_of }
+import ./sky { Degrees }
+import ./state { Star }
 import ./scenes { add_report, add_star, sign_up, with_server }
 
 with scenarios
@@ -62,4 +66,52 @@ test "a neighbor is flagged once, on each thread that any of its reports agrees 
     expect thread.text_at("possible_stray_light.0.link.report") == binary
     expect ann.get("/threads/{alone}").int_at("possible_stray_light.size") == 0
   })
+}
+
+// Returns the stars that each batch of a thread's flags names.
+fn flagged_batches(client: TestClient, thread_id: Str) -> List<List<Text>> {
+  var batches = List<List<Text>>(), thread = client.get("/threads/{thread_id}")
+  loop {
+    count = thread.int_at("possible_stray_light.size")
+    batches.push(List.filled_by(count, at => thread.text_at("possible_stray_light.{at}.star.id")))
+    if not thread.contains("next_neighbor") { return batches }
+    thread = client.get("/threads/{thread_id}?from_neighbor={thread.int_at("next_neighbor")}")
+  }
+}
+
+test "a thread has the flags of 200 neighbors, and leads to the rest" {
+  set_time_limit(120s)
+  with_server(() => {
+    ann = sign_up("ann")
+    star = add_star(ann, "Faint")
+    planet = add_report(ann, star, period: 5, day: 0)
+    _ = add_star(ann, "Unreported")
+    crowd = List.filled_by(201, at => add_star(ann, "{at}", dec: Degrees(0.0001) * at + 20))
+    for neighbor in crowd[1..] { _ = add_report(ann, neighbor, period: 5, day: 0) }
+    expect flagged_batches(ann, planet) == [crowd[1..]]
+
+    _ = add_report(ann, crowd[0], period: 5, day: 0)
+    expect flagged_batches(ann, planet) == [crowd[..200], crowd[200..]]
+    expect ann.get("/stars/{star}/threads").int_at("items.0.next_neighbor") == 200
+
+    past_the_end = ann.get("/threads/{planet}?from_neighbor=1000")
+    expect past_the_end.int_at("possible_stray_light.size") == 0
+    expect not past_the_end.contains("next_neighbor")
+    expect ann.get("/threads/{planet}?from_neighbor=-1").status() == 400
+  })
+}
+
+test "a batch ends once its neighbors have 2,000 reports" {
+  (position, content) = (Position { ra: 0, dec: 0 }, rhythm_of((10, 0), (0, 0)))
+  var state = State {}
+  for (star, count) in [("a", 500), ("b", 500), ("c", 500), ("d", 499), ("e", 1), ("f", 1)] {
+    state.stars.put(star, Star { name: star, position, keeper: none })
+    post = Post { star, author: "ann", author_name: "ann", posted_at: Moment.epoch(), content }
+    for number in 0..count { state.reports.put("{star}{number}", post) }
+  }
+
+  (first, rest) = (Batch(state, "ours", position, from: 0), Batch(state, "ours", position, from: 5))
+  expect first.neighbors.map(neighbor => neighbor.star.id) == ["a", "b", "c", "d", "e"]
+  expect rest.neighbors.map(neighbor => neighbor.star.id) == ["f"]
+  expect first.next == 5 and rest.next is none
 }

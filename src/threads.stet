@@ -12,7 +12,7 @@ import ./rhythm { Rhythm }
 import ./signals { Report }
 import ./stars { StarView }
 import ./state { database, State }
-import ./stray_light { Flag, Neighbor }
+import ./stray_light { Batch, Flag, Neighbor }
 import ./watch { Window }
 
 pub fn add_routes(edit router: http.Router<Text>) {
@@ -20,13 +20,15 @@ pub fn add_routes(edit router: http.Router<Text>) {
   router.read("GET /threads/:id", show)
 }
 
-// Its id is that of its earliest report. It has the no-dips that rule out any of its periods.
+// Its id is that of its earliest report. It has the no-dips that rule out any of its periods. Its
+// flags cover one batch of the star's neighbors, and `next_neighbor` is there if more remain.
 pub data Thread {
   id: Text,
   star: StarView,
   reports: List<ThreadReport>,
   no_dips: List<NoDipView>,
   possible_stray_light: List<Flag>,
+  next_neighbor: Size?,
 }
 
 pub Thread is Json
@@ -45,9 +47,15 @@ pub data ThreadReport {
 pub data RuledOut { by: Text, window: Window }
 
 // All that the thread says of the signal is true of the board, and nothing is left out.
-spec fn Thread.is_true_of(self, signal: [Report], state: State, star_id: Str) -> Bool {
+spec fn Thread.is_true_of(
+  self,
+  signal: [Report],
+  state: State,
+  star_id: Str,
+  from_neighbor: Size,
+) -> Bool {
   any evidence: Evidence {
-    evidence.is_all_on(state, star_id) and @follows_from(signal, evidence)
+    evidence.is_all_on(state, star_id, from_neighbor) and @follows_from(signal, evidence)
   }
 }
 
@@ -56,7 +64,8 @@ spec fn Thread.follows_from(self, signal: [Report], evidence: Evidence) -> Bool 
     and @star == evidence.star
     and @has_reports(signal, evidence.no_dips)
     and @has_no_dips(signal, evidence.no_dips)
-    and @has_flags(signal, evidence.neighbors)
+    and @has_flags(signal, evidence.nearby.neighbors)
+    and @next_neighbor == evidence.nearby.next
 }
 
 spec fn Thread.is_linked_up(self) -> Bool {
@@ -126,31 +135,37 @@ fn list(_: SignedIn<Text>, request: Request, id: Str, wanted: pages.Wanted) -> P
   })
 }
 
+data Wanted is http.Query { from_neighbor: Size = 0 }
+
 // Any report's id leads to its thread, so an address still works after two threads have merged.
-fn show(_: SignedIn<Text>, request: Request, id: Str) -> Thread {
-  database.read(request, state => error.found(with_report(state, id)))
+fn show(_: SignedIn<Text>, request: Request, id: Str, wanted: Wanted) -> Thread {
+  database.read(request, state => error.found(with_report(state, id, wanted.from_neighbor)))
 }
 
-fn with_report(state: State, id: Str) -> Thread? {
+fn with_report(state: State, id: Str, from_neighbor: Size) -> Thread? {
   claim (result is none) == (state.reports.row(id) is none)
   claim if result is some(thread) and state.reports.row(id) is some(post) {
     thread.reports.any(report => report.id == id)
       and thread.is_linked_up()
-      and signals_on(state, post.star).any(signal => thread.is_true_of(signal, state, post.star))
+      and signals_on(state, post.star)
+        .any(signal => thread.is_true_of(signal, state, post.star, from_neighbor))
+      and thread.possible_stray_light.size <= 200
   }
 
   star = (try state.reports.get(id)).star
   on_its_star = signals_on(state, star)
   signal = on_its_star.first_where(each => each.any(report => report.id == id))
     else panic("every report is in a signal")
-  Evidence(state, star).thread(signal)
+  Evidence(state, star, from_neighbor).thread(signal)
 }
 
 // Returns the star's threads whose ids come after `after`, oldest first.
 pub fn on_star(state: State, star: Str, after: Str, limit: Size) -> List<Thread> {
   spec due = signals_on(state, star).filter(signal => signal[0].id > after)
   claim result.size == min(due.size, limit)
-  claim every at in 0..result.size { result[at].is_true_of(due[at], state, star) }
+  claim every at in 0..result.size {
+    result[at].is_true_of(due[at], state, star, from_neighbor: 0)
+  }
 
   // Nobody finds another star's report in their thread, or one that's there for no stated reason.
   claim every thread in result {
@@ -165,7 +180,7 @@ pub fn on_star(state: State, star: Str, after: Str, limit: Size) -> List<Thread>
   wanted = signals_on(state, star).filter(signal => signal[0].id > after)
   if wanted.is_empty() { return [] }  // The feed may pass over many such stars.
 
-  evidence = Evidence(state, star)
+  evidence = Evidence(state, star, from_neighbor: 0)
   wanted.first_items(limit).map(signal => evidence.thread(signal))
 }
 
@@ -183,23 +198,24 @@ fn signals_on(state: State, star: Str) -> List<List<Report>> {
 }
 
 // What all the threads of one star draw on.
-type Evidence { star: StarView, no_dips: List<NoDip>, neighbors: List<Neighbor> }
+type Evidence { star: StarView, no_dips: List<NoDip>, nearby: Batch }
 
-spec fn Evidence.is_all_on(self, state: State, star_id: Str) -> Bool {
+spec fn Evidence.is_all_on(self, state: State, star_id: Str, from_neighbor: Size) -> Bool {
   state.stars.row(star_id) is some(star)
     and @star == StarView { id: star_id, name: star.name, position: star.position }
     and posts.are_all_on_star(@no_dips, state.no_dips, star_id)
-    and stray_light.are_neighbors(@neighbors, state, star_id, star.position)
+    and @nearby.is_true_of(state, star_id, star.position, from_neighbor)
 }
 
-fn Evidence.new(state: State, star_id: Str) -> Evidence {
-  claim result.is_all_on(state, star_id)
+fn Evidence.new(state: State, star_id: Str, from_neighbor: Size) -> Evidence {
+  claim result.is_all_on(state, star_id, from_neighbor)
+  claim result.nearby.neighbors.size <= 200
 
   star = state.star(star_id)
   Evidence {
     star: StarView(star_id, star),
     no_dips: posts.on_star(state.no_dips, star_id),
-    neighbors: stray_light.neighbors(state, star_id, star.position),
+    nearby: Batch(state, star_id, star.position, from_neighbor),
   }
 }
 
@@ -218,7 +234,8 @@ fn Evidence.thread(self, signal: [Report]) -> Thread {
     star: @star,
     reports: List.filled_by(signal.size, at => @report(signal[at], above: signal[..at])),
     no_dips: decisive.map(no_dip => NoDipView(no_dip)),
-    possible_stray_light: @neighbors.filter_map(neighbor => neighbor.flag(signal)),
+    possible_stray_light: @nearby.neighbors.filter_map(neighbor => neighbor.flag(signal)),
+    next_neighbor: @nearby.next,
   }
 }
 
