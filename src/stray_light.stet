@@ -35,6 +35,8 @@ fn neighbor_ids(state: State, star_id: Str, position: Position) -> List<Text> {
     if is_neighbor(state, star_id, position, other) { result.has(other) }
   }
 
+  claim result.all_distinct(id => id)
+
   band = state.stars
     .all_by(it => it.declination)
     .from((position.dec - nearby_band).units)
@@ -44,23 +46,22 @@ fn neighbor_ids(state: State, star_id: Str, position: Position) -> List<Text> {
     if is_neighbor(state, star_id, position, other) { band.rows_left().get(other) is not none }
   }
 
-  var found = List<(F64, Text)>()
+  var distances = Map<Text, F64>()
   for row in band {
-    invariant every (_, id) in found { is_other_near_star(state, star_id, position, id) }
+    invariant every id, _ in distances { is_other_near_star(state, star_id, position, id) }
     invariant every other: Text {
       if is_neighbor(state, star_id, position, other) and _rest.rows_left().get(other) is none {
-        any (_, id) in found { id == other }
+        distances.has(other)
       }
     }
 
     (id, star) = (row.key(), row.value())
     if id == star_id or not position.is_near(star.position) { continue }
     if state.reports.count_by(it => it.star, id) == 0 { continue }
-    found.push((position.arcseconds_to(star.position), id))
+    distances[id] = position.arcseconds_to(star.position)
   }
 
-  found.sort_by(((arcseconds, id)) => (arcseconds, id[..]))
-  found.map(((_, id)) => id)
+  distances.entry_list().sorted_by(entry => (entry.value, entry.key[..])).map(entry => entry.key)
 }
 
 // It has that star's name and place, and all of its reports.
@@ -92,6 +93,10 @@ spec fn report_count(neighbors: [Neighbor]) -> Int {
   neighbors.sum(neighbor => neighbor.reports.size)
 }
 
+pub spec fn are_different_stars(neighbors: [Neighbor]) -> Bool {
+  neighbors.all_distinct(neighbor => neighbor.star.id)
+}
+
 // It skips no neighbor, and stops short of the last only if it's full, and says so.
 pub spec fn Batch.is_true_of(
   self,
@@ -114,6 +119,8 @@ pub spec fn Batch.is_true_of(
 
 pub fn Batch.new(state: State, star_id: Str, position: Position, from: Size) -> Batch {
   claim result.is_true_of(state, star_id, position, from)
+
+  claim are_different_stars(result.neighbors)
 
   // A reader who isn't told of more neighbors has missed none.
   claim every other: Text {

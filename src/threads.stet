@@ -72,6 +72,10 @@ spec fn Thread.is_linked_up(self) -> Bool {
   every at in 1..@reports.size { @reports[at].link is not none }
 }
 
+spec fn Thread.flags_each_star_once(self) -> Bool {
+  @possible_stray_light.all_distinct(flag => flag.star.id)
+}
+
 // The thread has the signal's reports as they were posted, in order.
 spec fn Thread.has_reports(self, signal: [Report], watches: [NoDip]) -> Bool {
   @reports.size == signal.size
@@ -150,6 +154,7 @@ fn with_report(state: State, id: Str, from_neighbor: Size) -> Thread? {
       and signals_on(state, post.star)
         .any(signal => thread.is_true_of(signal, state, post.star, from_neighbor))
       and thread.possible_stray_light.size <= 200
+      and thread.flags_each_star_once()
   }
 
   star = (try state.reports.get(id)).star
@@ -173,6 +178,7 @@ pub fn on_star(state: State, star: Str, after: Str, limit: Size) -> List<Thread>
   }
 
   claim every thread in result { thread.is_linked_up() }
+  claim every thread in result { thread.flags_each_star_once() }
 
   // However many stars others put nearby, a thread is small enough to send.
   claim every thread in result { thread.possible_stray_light.size <= 200 }
@@ -210,6 +216,7 @@ spec fn Evidence.is_all_on(self, state: State, star_id: Str, from_neighbor: Size
 fn Evidence.new(state: State, star_id: Str, from_neighbor: Size) -> Evidence {
   claim result.is_all_on(state, star_id, from_neighbor)
   claim result.nearby.neighbors.size <= 200
+  claim stray_light.are_different_stars(result.nearby.neighbors)
 
   star = state.star(star_id)
   Evidence {
@@ -223,6 +230,7 @@ fn Evidence.thread(self, signal: [Report]) -> Thread {
   require not signal.is_empty()
   claim result.follows_from(signal, self)
   claim if signals.is_connected(signal) { result.is_linked_up() }
+  claim if stray_light.are_different_stars(@nearby.neighbors) { result.flags_each_star_once() }
 
   prove every a: Report, b: Report { signals.agree(a, b) == signals.agree(b, a) } by {
     link.agreement_is_mutual(a.content, b.content)
