@@ -71,7 +71,7 @@ The **window** for the dip that's k periods from the reported one is `dip_time +
 - A thread's id is that of its earliest report, and a star's threads are in the order of those.
 
 **Stray light**
-- The search for a star's neighbors finds every one with a report that a look at all the stars would. This takes the distances as given, and that stars within 150 arcseconds are as close in declination.
+- The search for a star's neighbors finds every one with a report that a look at all the stars would, nearest first. This takes the distances as given, and that stars within 150 arcseconds are as close in declination.
 - One reply looks at a batch of up to 200 of them, and takes no more once they have 2,000 reports. It stops early only then, and says where the next batch starts, so none is skipped.
 - A thread has a flag for exactly those in the batch on which a report agrees with one of its own. The flag names such a pair, and their link, and no star is flagged twice.
 
@@ -85,7 +85,7 @@ The proofs trust the server library's store and sign-in. Apart from the rules on
 src/board.tests draws small boards, with withdrawals, members who leave and power failures, and compares the replies with those of a plain model. It and the other tests cover:
 - That a route saves what was sent, calls those functions for the right star and member, and sends their answers as JSON and in pages.
 - Which threads the feed has, and their order. That no other route gives away what a member follows.
-- Distances on the sky, and that near stars are near in declination. That the nearest is flagged first, and the distance that a flag shows.
+- Distances on the sky, and that near stars are near in declination. The distance that a flag shows.
 - The choices that NOTES.md makes among true answers: the order of a thread's later reports, a tie between a ratio and its inverse, and the pair that a flag names. That the window shown is the first one covered.
 - Which spellings count as one star's name.
 - That accepted posts survive crashes and power failures, and accepted reports disk faults too.

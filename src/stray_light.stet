@@ -27,6 +27,12 @@ spec fn is_other_near_star(state: State, star_id: Str, position: Position, other
   other != star_id and state.stars.row(other) is some(star) and position.is_near(star.position)
 }
 
+spec fn is_nearer(state: State, position: Position, id: Str, other_id: Str) -> Bool {
+  state.stars.row(id) is some(star)
+    and state.stars.row(other_id) is some(other)
+    and position.arcseconds_to(star.position) < position.arcseconds_to(other.position)
+}
+
 // The nearest is first, and of two that are as near, the older.
 fn neighbor_ids(state: State, star_id: Str, position: Position) -> List<Text> {
   // These are the stars that a look at every one on the board would find.
@@ -36,6 +42,11 @@ fn neighbor_ids(state: State, star_id: Str, position: Position) -> List<Text> {
   }
 
   claim result.all_distinct(id => id)
+  claim every later in 0..result.size {
+    every earlier in 0..later {
+      not is_nearer(state, position, result[later], result[earlier])
+    }
+  }
 
   band = state.stars
     .all_by(it => it.declination)
@@ -49,6 +60,11 @@ fn neighbor_ids(state: State, star_id: Str, position: Position) -> List<Text> {
   var distances = Map<Text, F64>()
   for row in band {
     invariant every id, _ in distances { is_other_near_star(state, star_id, position, id) }
+    invariant every id, arcseconds in distances {
+      state.stars.row(id) is some(star)
+        and identical(arcseconds, position.arcseconds_to(star.position))
+    }
+
     invariant every other: Text {
       if is_neighbor(state, star_id, position, other) and _rest.rows_left().get(other) is none {
         distances.has(other)
