@@ -112,9 +112,10 @@ pub State is saved_state.Stored {
     kept_stars_stay = tx.keeps_rule("a star is never removed or renamed", stars_stay)
     proved require kept_stars_stay
 
+    // The one is the new star itself, so an index that missed it couldn't pass.
     names_are_new = stars.all_changes(before.stars, (_, old_star, new_star) => {
       if old_star is none and new_star is some(added) {
-        stars.count_by(it => it.name, name_key(added.name)) <= 1
+        stars.count_by(it => it.name, name_key(added.name)) == 1
       } else {
         true
       }
@@ -123,7 +124,9 @@ pub State is saved_state.Stored {
     kept_names_are_new = tx.keeps_rule("a new star's name isn't another's", names_are_new)
     proved require kept_names_are_new
 
-    only_keeper = stars.all_old_rows(before.stars, star => star.may_be_corrected_by(tx.user_id))
+    // This doesn't call the route's `may_be_corrected_by`, so a slip there can't change it too.
+    only_keeper =
+      stars.all_old_rows(before.stars, star => star.keeper is none or star.keeper == tx.user_id)
     kept_only_keeper = tx.keeps_rule("only its keeper can change a star that has one", only_keeper)
     proved require kept_only_keeper
 
