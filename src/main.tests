@@ -67,6 +67,25 @@ test "whatever fails, an accepted report is kept and a retry doesn't save it twi
   })
 }
 
+// No quota counts the replies that are kept for retries, and they outlast a withdrawal by a day.
+test "a long reply isn't kept for a retry, which still saves nothing" with scenarios {
+  with_server(() => {
+    ann = sign_up("ann")
+    star = add_star(ann, "Vega")
+    for key in 0..40 {
+      (first, retry) = (report_once(ann, star, key), report_once(ann, star, key))
+      expect first.status() == 201 and first.int_at("links.size") == key
+      if first.body.size <= 2_000 {
+        expect retry.status() == 201 and retry.body == first.body
+      } else {
+        expect retry.status() == 409 and retry.text_at("error") == "already_done"
+      }
+    }
+
+    expect ann.get("/stars/{star}/threads").int_at("items.0.reports.size") == 40
+  })
+}
+
 // The access test says that it can't try this with a member's ids.
 test "a session that has logged out can't post or withdraw in its member's name" with scenarios {
   with_server(() => {
