@@ -35,3 +35,4 @@
 - The feed begins with the star that has the latest post, and gives each star's threads oldest first. A new flag doesn't move a star up. A star whose posts change while the feed is being paged through may be missed or repeated in that pass.
 - A post can't be edited, only withdrawn. A member who leaves takes their posts and follows with them, and their stars stay. Leaving needs the password once a session is ten minutes old.
 - A star has at most 500 reports. A member has at most 50 on one star, and 2,000 in all. No-dips have the same limits, counted apart. A member keeps at most 2,000 stars and follows at most 2,000. A request past a limit gets 409.
+- A write that's repeated within a day under the same `idempotency-key` header isn't saved again. It gets the first reply, or 409 `already_done` if that was over 2,000 bytes, as for a report with about 20 links.

@@ -39,7 +39,8 @@ pub fn main() {
 
   http_config = http.Config {
     max_body: 65_536,
-    logged_params: ["id"],  // The log shows each write's :id, so it mustn't be a secret.
+    max_kept_response: 2_000,  // A report's links can take 44 KB, and no quota counts them here.
+    logged_params: ["id"],     // The log shows each write's :id, so it mustn't be a secret.
   }
 
   // Check the settings first, since opening the data may upgrade it, and that can't be undone.
