@@ -14,7 +14,7 @@
 2. Every link states its whole-number ratio, and the two of us see the same one.
 3. A report of no dip rules my period out only if it covered the whole of a window that I predicted.
 4. I get one thread for each signal: every report is in exactly one, with those that it's linked to and no strangers.
-5. The same rhythm on a nearby star is flagged as possible stray light, and never merged into my thread. If a reply couldn't look at every nearby star, it says so, and leads me to the rest.
+5. The same rhythm on a nearby star is flagged as possible stray light, and never merged into my thread. If the thread wasn't compared with every nearby star, it says so, and leads me to the rest.
 6. Nobody else can post in my name, or change or withdraw what I posted.
 7. A post that the board has accepted isn't lost in a crash.
 
@@ -31,7 +31,7 @@
 - A watch that covers the reported dip itself rules the period out too, with `cycle` 0. Two watches are never added together.
 - A thread has only the no-dips that rule out one of its periods. The star's list has them all.
 - A thread has one flag for each nearby star on which a report agrees with one of its own, nearest first. It names the thread's first such report, and that star's oldest that agrees with it. Reports that are ruled out count too.
-- One reply's flags cover the nearest 200 stars that have reports, or fewer once those have 2,000 reports between them. `next_neighbor` then leads to the rest, and counts only stars that have reports. If those change between requests, one may be missed or repeated in that pass.
+- A thread's flags cover the nearest 200 stars that have reports, or fewer once those have 2,000 reports between them. `next_neighbor` then leads to the rest, and counts only stars that have reports. If those change between requests, one may be missed or repeated in that pass.
 - The feed begins with the star that has the latest post, and gives each star's threads oldest first. A new flag doesn't move a star up. A star whose posts change while the feed is being paged through may be missed or repeated in that pass.
 - A post can't be edited, only withdrawn. A member who leaves takes their posts and follows with them, and their stars stay. Leaving needs the password once a session is ten minutes old.
 - A star has at most 500 reports. A member has at most 50 on one star, and 2,000 in all. No-dips have the same limits, counted apart. A member keeps at most 2,000 stars and follows at most 2,000. A request past a limit gets 409.

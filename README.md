@@ -72,7 +72,7 @@ The **window** for the dip that's k periods from the reported one is `dip_time +
 
 **Stray light**
 - The search for a star's neighbors finds every one with a report that a look at all the stars would, nearest first. This takes the distances as given, and that stars within 150 arcseconds are as close in declination.
-- One reply looks at a batch of up to 200 of them, and takes no more once they have 2,000 reports. It stops early only then, and says where the next batch starts, so none is skipped.
+- A thread is compared with a batch of up to 200 of them, and takes no more once they have 2,000 reports. It stops early only then, and says where the next batch starts, so none is skipped.
 - A thread has a flag for exactly those in the batch on which a report agrees with one of its own. The flag names such a pair, and their link, and no star is flagged twice.
 
 **Members**

@@ -128,7 +128,7 @@ pub proof fn agreement_is_mutual(a: Rhythm, b: Rhythm) {
 
   prove if never_agree(a, b) { never_agree(b, a) } by {
     prove every ratio: Ratio { not (is_in_lowest_terms(ratio) and agree_at(b, a, ratio)) } by {
-      ratio_is_mutual(b, a, ratio)
+      ratio_is_mutual(b, a, ratio)  // The same step as above, the other way round.
     }
   }
 }

@@ -98,7 +98,7 @@ fn Neighbor.new(state: State, id: Str, seen_from: Position) -> Neighbor {
   }
 }
 
-// Any member can add stars to a spot, so one reply looks at only so many. If there are more, `next`
+// Any member can add stars to a spot, so a thread looks at only so many. If there are more, `next`
 // is where the following batch starts among the star's neighbors.
 pub data Batch { neighbors: List<Neighbor>, next: Size? }
 
@@ -111,6 +111,13 @@ spec fn report_count(neighbors: [Neighbor]) -> Int {
 
 pub spec fn are_different_stars(neighbors: [Neighbor]) -> Bool {
   neighbors.all_distinct(neighbor => neighbor.star.id)
+}
+
+// However much others post nearby, there's a limit to what a thread is compared with. The last
+// neighbor may take it past that, by the quota of one star.
+pub spec fn Batch.is_within_limits(self) -> Bool {
+  @neighbors.size <= 200
+    and every at in 0..@neighbors.size { report_count(@neighbors[..at]) < 2_000 }
 }
 
 // It skips no neighbor, and stops short of the last only if it's full, and says so.
@@ -135,7 +142,7 @@ pub spec fn Batch.is_true_of(
 
 pub fn Batch.new(state: State, star_id: Str, position: Position, from: Size) -> Batch {
   claim result.is_true_of(state, star_id, position, from)
-
+  claim result.is_within_limits()
   claim are_different_stars(result.neighbors)
 
   // A reader who isn't told of more neighbors has missed none.
@@ -144,11 +151,6 @@ pub fn Batch.new(state: State, star_id: Str, position: Position, from: Size) -> 
       any neighbor in result.neighbors { neighbor.star.id == other }
     }
   }
-
-  // However much others post nearby, there's a limit to what a thread is compared with. The last
-  // neighbor may take it past that, by the quota of one star.
-  claim result.neighbors.size <= 200
-  claim every at in 0..result.neighbors.size { report_count(result.neighbors[..at]) < 2_000 }
 
   ids = neighbor_ids(state, star_id, position)
   var neighbors = List<Neighbor>(), reports = 0

@@ -211,11 +211,11 @@ spec fn Evidence.is_all_on(self, state: State, star_id: Str, from_neighbor: Size
     and @star == StarView { id: star_id, name: star.name, position: star.position }
     and posts.are_all_on_star(@no_dips, state.no_dips, star_id)
     and @nearby.is_true_of(state, star_id, star.position, from_neighbor)
+    and @nearby.is_within_limits()
 }
 
 fn Evidence.new(state: State, star_id: Str, from_neighbor: Size) -> Evidence {
   claim result.is_all_on(state, star_id, from_neighbor)
-  claim result.nearby.neighbors.size <= 200
   claim stray_light.are_different_stars(result.nearby.neighbors)
 
   star = state.star(star_id)
