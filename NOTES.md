@@ -4,7 +4,9 @@
 - **How small is a small ratio?** Both numbers are from 1 to 4.
 - **How near is a nearby star?** Within 150 arcseconds, which is about seven TESS pixels.
 - **Is an uncertainty a bound or a standard deviation?** It's taken as a hard bound, so uncertainties add up plainly. A member who wants three sigma posts three sigma.
-- **Should a vague report join two threads?** It does if it agrees with a report in each, until it's withdrawn. Nobody moderates the board.
+- **Should a vague report join two threads?** It does if it agrees with a report in each, until it's withdrawn. So one report of 100 ± 99 days can make a star's planets one thread, and flag it on every neighbor. The alternative is to link such a report to each thread without joining them, or to limit an uncertainty to a share of its period.
+- **Should there be a moderator, or a limit on who joins?** There's neither, and only its author can withdraw a post. So one no-dip that claims an unbroken watch since 1858 rules out a star's periods, ten accounts can fill a star, and whoever adds a star first can keep it in the wrong place. A member can be "аnn", with a Cyrillic letter, beside "ann". Stars stay when their keeper leaves, so nothing limits their number, and each one at about a star's declination slows the reading of its threads a little.
+- **Is it enough for a thread to show the flags of its nearest 200 neighbors?** The rest take further requests. A reader who doesn't make those can miss a flag behind a crowd of nearer stars. The alternative is to refuse stars on a crowded spot, which would let a pest keep real ones out for good.
 - **Does a window include the dip's length?** No, since the spec's reports give none. A member can add half of it to the uncertainty of the dip's time.
 - **What does a follower follow?** A star, and so every signal on it, including those found later.
 - **Should stars that were already added twice be merged?** An older board may hold one name in two spellings, such as "BD-20 307" with a hyphen and with a minus sign. Both stay, each with its own threads, which flag each other as stray light. A search finds both. No further one can be added.
