@@ -1,6 +1,8 @@
 import tasks
-import server/scenarios
-import ./scenes { add_report, add_star, sign_up, with_server }
+import server/scenarios { TestClient }
+import ./rhythm { Days, Period, Uncertainty }
+import ./samples { rhythm_of }
+import ./scenes { add_report, add_star, post_report, sign_up, with_server }
 
 with scenarios
 
@@ -55,5 +57,50 @@ test "members who report one signal at the same time share one thread" {
 
     found = members[0].get("/stars/{star}/threads")
     expect found.int_at("items.size") == 1 and found.int_at("items.0.reports.size") == 3
+  })
+}
+
+// A member and a fresh star, whose reports are called A, B, C and so on as they're posted.
+data Lettered { member: TestClient, star: Text, ids: List<Text> = [] }
+
+fn Lettered.new() -> Lettered {
+  member = sign_up("ann")
+  Lettered { member, star: add_star(member, "Vega") }
+}
+
+fn Lettered.post(edit self, period: (Period, Uncertainty), day: Days, within: Uncertainty = 0.01) {
+  @ids.push(post_report(@member, @star, rhythm_of(period, (day, within))).text_at("id"))
+}
+
+fn Lettered.letter(self, id: Str) -> Text {
+  at = @ids.find_where(each => each == id) else panic("every report was posted here")
+  "ABCDEFGH"[at..at + 1]
+}
+
+fn Lettered.read(self) -> List<Thread> {
+  json.decode<Page<Thread>>(@member.get("/stars/{@star}/threads").body).items
+}
+
+fn Lettered.threads(self) -> List<Text> {
+  @read().map(thread => thread.reports.map(report => @letter(report.id)).join(""))
+}
+
+test "a rough guess that agrees with two planets joins only the sharper" {
+  with_server(() => {
+    var star = Lettered()
+    star.post((10, 0.001), day: 0)
+    star.post((13, 0.001), day: 3)
+    star.post((12, 3), day: 120, within: 0.02)
+    expect star.threads() == ["A", "BC"]
+
+    guess = star.member.get("/reports/{star.ids[2]}")
+    expect guess.int_at("links.size") == 2
+    for at in 0..2 {
+      expect guess.text_at("links.{at}.report") == star.ids[at]
+      expect guess.text_at("links.{at}.ratio") == "1:1"
+    }
+
+    expect star.member.delete("/reports/{star.ids[1]}").status() == 204
+    expect star.threads() == ["AC"]
   })
 }
