@@ -4,7 +4,6 @@
 - **How small is a small ratio?** Both numbers are from 1 to 4.
 - **How near is a nearby star?** Within 150 arcseconds, which is about seven TESS pixels.
 - **Is an uncertainty a bound or a standard deviation?** It's taken as a hard bound, so uncertainties add up plainly. A member who wants three sigma posts three sigma.
-- **Should a vague report join two threads?** It does if it agrees with a report in each, until it's withdrawn. So one report of 100 ± 99 days can make a star's planets one thread, and flag it on every neighbor. The alternative is to link such a report to each thread without joining them, or to limit an uncertainty to a share of its period.
 - **Should there be a moderator, or a limit on who joins?** There's neither, and only its author can withdraw a post. So one no-dip that claims an unbroken watch since 1858 rules out a star's periods, ten accounts can fill a star, and whoever adds a star first can keep it in the wrong place. A member can be "аnn", with a Cyrillic letter, beside "ann". Stars stay when their keeper leaves, so nothing limits their number, and each one at about a star's declination slows the reading of its threads a little.
 - **Is it enough for a thread to show the flags of its nearest 200 neighbors?** The rest take further requests. A reader who doesn't make those can miss a flag behind a crowd of nearer stars. The alternative is to refuse stars on a crowded spot, which would let a pest keep real ones out for good.
 - **Does a window include the dip's length?** No, since the spec's reports give none. A member can add half of it to the uncertainty of the dip's time.
@@ -15,7 +14,7 @@
 1. My report is linked to another only when both period and timing agree within our stated uncertainties. If they do agree, on one star, we're linked.
 2. Every link states its whole-number ratio, and the two of us see the same one.
 3. A report of no dip rules my period out only if it covered the whole of a window that I predicted.
-4. I get one thread for each signal: every report is in exactly one, with those that it's linked to and no strangers.
+4. Every report is in exactly one thread, with no strangers, and two firm reports on a star that agree are in the same one. Posting or withdrawing a rough report never changes which sharper reports share a thread.
 5. The same rhythm on a nearby star is flagged as possible stray light, and never merged into my thread. If the thread wasn't compared with every nearby star, it says so, and leads me to the rest.
 6. Nobody else can post in my name, or change or withdraw what I posted.
 7. A post that the board has accepted isn't lost in a crash.
@@ -28,7 +27,7 @@
 - A Julian date is from 2,400,000 to 2,500,000, so a shortened one such as BTJD is refused. A tenth decimal place is refused, and not rounded.
 - A dip's time may be in the future, as in a prediction. A watch can't end more than 15 minutes from now.
 - If several ratios fit, the link states the simplest: that whose larger number is least, and then its smaller. If both 2:3 and 3:2 fit, say, the report with the shorter period gets the smaller number. Equal periods go by the period's uncertainty, then the dip's time, then its uncertainty.
-- A thread's id is that of its earliest report. Next come those linked to it, oldest first, then those linked to the second, and so on. Each shows its link to the first one above it that it agrees with.
+- A thread's id is that of its earliest report. Next come those of its reports that are linked to that one, oldest first, then those linked to the second, and so on. Each shows its link to the first one above it that it agrees with.
 - Only reported periods are ruled out. Such a report stays in its thread, keeps its links, and names the first no-dip posted that rules it out.
 - A watch that covers the reported dip itself rules the period out too, with `cycle` 0. Two watches are never added together.
 - A thread has only the no-dips that rule out one of its periods. The star's list has them all.

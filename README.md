@@ -54,6 +54,13 @@ Two reports **agree** at a ratio m:n, in lowest terms and from 1 to 4, if one un
 
 The **window** for the dip that's k periods from the reported one is `dip_time + k × period`, give or take `dip_time_uncertainty + |k| × period_uncertainty`.
 
+## Which reports share a thread
+A report is **firm** if its period's uncertainty is at most a thousandth of its period, and otherwise **rough**. Of two reports, the **sharper** is the one for which that share is smaller, or the older if the shares are equal.
+- Firm reports that agree are in one thread, as are those that a chain of firm reports connects.
+- A rough report goes into the thread of just one sharper report that it's linked to: the one with the simplest ratio, and of those the sharpest. 1:2 and 2:1 are equally simple. A link with ambiguous timing counts for this only at 1:1. If no link counts, the report starts a thread.
+
+This has a limit: two planets near a whole-number ratio can still share a thread, and one planet can have two.
+
 ## What's proved
 **Links**
 - Comparing two reports gives a link exactly when they agree. So two honest reports of one planet, at such a ratio, always get one.
@@ -67,7 +74,7 @@ The **window** for the dip that's k periods from the reported one is `dip_time +
 
 **Threads**
 - Each of a star's stored reports is in exactly one of its threads, as it was posted, and its id leads there. No other star's report is in one.
-- Reports in two threads of one star never agree. Every report but a thread's first shows its link to the first one above it that agrees, with its own period first.
+- Two firm reports on a star that agree are in one thread. Every report but a thread's first shows its link to the first one above it that agrees, with its own period first.
 - A thread's id is that of its earliest report, and a star's threads are in the order of those.
 
 **Stray light**

@@ -13,7 +13,7 @@ with scenarios
 
 // There are few of each value, so that reports often agree, and often only just.
 const periods: [Int] = [2, 3, 4, 5, 6, 7, 8, 9, 12, 16, 24]
-const uncertainties: [Days] = [0, 0, 0, 0, 0, 0.25, 0.25, 1]
+const uncertainties: [Days] = [0, 0, 0, 0, 0.004, 0.004, 0.25, 0.25, 0.25, 1]
 const watch_lengths: [Days] = [0.25, 0.5, 1, 2, 6]
 
 // From the first, the others are across the zero of right ascension, just near enough, just too

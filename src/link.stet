@@ -25,8 +25,16 @@ pub spec fn never_agree(a: Rhythm, b: Rhythm) -> Bool {
 }
 
 // The simpler ratio is the one whose larger number is less, or failing that, its smaller.
-spec fn complexity(ratio: Ratio) -> (Int, Int) {
+pub spec fn complexity(ratio: Ratio) -> (Int, Int) {
   (max(ratio.first, ratio.second), min(ratio.first, ratio.second))
+}
+
+pub fn Link.is_simpler_than(self, other: Link) -> Bool {
+  claim result == (complexity(@ratio) < complexity(other.ratio))
+
+  (ours, theirs) = (@ratio, other.ratio)
+  (max(ours.first, ours.second), ours.first + ours.second)
+    < (max(theirs.first, theirs.second), theirs.first + theirs.second)
 }
 
 spec fn none_simpler_agrees(a: Rhythm, b: Rhythm, ratio: Ratio) -> Bool {

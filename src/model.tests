@@ -81,14 +81,15 @@ pub fn Board.linked_reports_on(self, star: Star) -> List<Report> {
 
 pub fn Board.threads_on(self, star: Star) -> List<Thread> {
   reports = @reports_on(star)
-  var threads = List<Thread>()
+  var signals = List<List<Report>>()
   for report in reports {
-    if not threads.any(thread => thread.reports.any(shown => shown.id == report.id)) {
-      threads.push(@thread(star, signal_from(report, reports)))
-    }
+    if signals.any(signal => signal.has(report)) { continue }
+    reached = spread(report, reports, (a, b) => is_tied(a, b, reports) or is_tied(b, a, reports))
+    members = reports.filter(each => reached.has(each))
+    signals.push(spread(report, members, (a, b) => link(a, b) is not none))
   }
 
-  threads
+  signals.map(signal => @thread(star, signal))
 }
 
 pub fn Board.followed_by(self, member: Str) -> List<Star> {
@@ -106,15 +107,56 @@ pub fn Board.feed_of(self, member: Str) -> List<Thread> {
   by_latest_post.flat_map(star => @threads_on(star))
 }
 
-fn signal_from(first: Report, reports: [Report]) -> List<Report> {
-  var signal: List<Report> = [first]
+fn spread(first: Report, reports: [Report], leads_to: fn(Report, Report) -> Bool) -> List<Report> {
+  var reached: List<Report> = [first]
   for at in 0..reports.size {
     for other in reports {
-      if at < signal.size and link(signal[at], other) is not none { signal.push_unique(other) }
+      if at < reached.size and leads_to(reached[at], other) { reached.push_unique(other) }
     }
   }
 
-  signal
+  reached
+}
+
+// Whether the first report has to be in the second's thread.
+fn is_tied(report: Report, other: Report, reports: [Report]) -> Bool {
+  if link(report, other) is none { return false }
+  if is_firm(report) { is_firm(other) } else { goes_with(report, reports) == other.id }
+}
+
+fn is_firm(report: Report) -> Bool {
+  report.rhythm.period_uncertainty.units <= report.rhythm.period.units / 1_000
+}
+
+fn is_sharper(a: Report, b: Report, reports: [Report]) -> Bool {
+  excess = i128(a.rhythm.period_uncertainty.units) * i128(b.rhythm.period.units)
+    - i128(b.rhythm.period_uncertainty.units) * i128(a.rhythm.period.units)
+  if excess != 0 { return excess < 0 }
+  a != b and reports.first_where(each => each == a or each == b) == a
+}
+
+const ratios_by_simplicity: [(Str, Str)] = [
+  ("1:1", "1:1"),
+  ("1:2", "2:1"),
+  ("1:3", "3:1"),
+  ("2:3", "3:2"),
+  ("1:4", "4:1"),
+  ("3:4", "4:3"),
+]
+
+fn goes_with(rough: Report, reports: [Report]) -> Text? {
+  sharper = reports.filter(other => is_sharper(other, rough, reports))
+  counted =
+    links(rough, sharper).filter(each => each.ratio == "1:1" or not each.is_timing_ambiguous)
+  for (ratio, inverse) in ratios_by_simplicity {
+    at_ratio = counted.filter(each => each.ratio == ratio or each.ratio == inverse)
+    rivals = sharper.filter(other => at_ratio.any(each => each.report == other.id))
+    for rival in rivals {
+      if not rivals.any(other => is_sharper(other, rival, reports)) { return rival.id }
+    }
+  }
+
+  none
 }
 
 fn Board.thread(self, star: Star, signal: [Report]) -> Thread {

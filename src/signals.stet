@@ -1,4 +1,6 @@
-// Sorts a star's reports into signals. A signal is all the reports that a chain of links connects.
+// Sorts a star's reports into signals. A signal has the firm reports that a chain of links between
+// them connects. A rough report goes with one sharper report, so it can't join two signals.
+import ./anchors { firm, is_firm }
 import ./link
 import ./posts { Entry }
 import ./rhythm { Rhythm }
@@ -37,22 +39,64 @@ spec fn are_in_order(signals: [List<Report>]) -> Bool {
     }
 }
 
-pub spec fn are_signals_of(signals: [List<Report>], reports: [Report]) -> Bool {
+// No report is lost or shown twice, and each is linked to the rest of its signal.
+spec fn share_out(signals: [List<Report>], reports: [Report]) -> Bool {
   (every signal in signals { not signal.is_empty() and is_connected(signal) })
-    and (every later in 0..signals.size {
-      every earlier in 0..later { are_apart(signals[earlier], signals[later]) }
-    })
-    // No report is lost, or shown twice.
-    and (every report: Report {
+    and every report: Report {
       signals.sum(signal => copies(signal, report)) == copies(reports, report)
+    }
+}
+
+spec fn are_together(signals: [List<Report>], a: Report, b: Report) -> Bool {
+  any signal in signals { signal.has(a) and signal.has(b) }
+}
+
+pub spec fn are_signals_of(signals: [List<Report>], reports: [Report]) -> Bool {
+  share_out(signals, reports)
+    and (every a in reports, b in reports {
+      if firm(a) and firm(b) and agree(a, b) { are_together(signals, a, b) }
     })
-    and if posts.are_oldest_first(reports) { are_in_order(signals) } else { true }
+    and are_in_order(signals)
 }
 
 pub fn group(reports: [Report]) -> List<List<Report>> {
+  proved require posts.are_oldest_first(reports)
   claim are_signals_of(result, reports)
   claim every signal in result {
     every report in signal { reports.has(report) }
+  }
+
+  gather(reports).map(signal => in_order_of_links(signal)).sorted_by(signal => signal[0].id[..])
+}
+
+// Decides which reports share a signal. An anchor is sharper than its report, so it's placed first.
+fn gather(reports: [Report]) -> List<List<Report>> {
+  ranked = anchors.sharpest_first(reports)
+  var signals = chains(reports.filter(is_firm))
+  for at, report in ranked {
+    if is_firm(report) { continue }
+    if anchors.choose(report, ranked[..at]) is some(anchor) {
+      home = signals.find_where(signal => signal.has(anchor)) else panic("an anchor is placed")
+      signals[home].push(report)
+    } else {
+      signals.push([report])
+    }
+  }
+
+  signals
+}
+
+// The earliest report comes first, then those linked to it, then those linked to the second.
+fn in_order_of_links(signal: [Report]) -> List<Report> {
+  var rest = signal.sorted_by(report => report.id[..])
+  take_first_chain(edit rest)
+}
+
+// Each of these has all the reports that a chain of links connects.
+fn chains(reports: [Report]) -> List<List<Report>> {
+  claim share_out(result, reports)
+  claim every later in 0..result.size {
+    every earlier in 0..later { are_apart(result[earlier], result[later]) }
   }
 
   var signals = List<List<Report>>(), rest = copy reports
@@ -66,13 +110,7 @@ pub fn group(reports: [Report]) -> List<List<Report>> {
         == copies(reports, report)
     }
 
-    invariant if posts.are_oldest_first(reports) {
-      posts.are_oldest_first(rest) and are_in_order(signals) and every signal in signals {
-        every report in rest { signal[0].id < report.id }
-      }
-    }
-
-    signals.push(take_first_signal(edit rest))
+    signals.push(take_first_chain(edit rest))
   }
 
   signals
@@ -81,7 +119,7 @@ pub fn group(reports: [Report]) -> List<List<Report>> {
 spec fn copies(reports: [Report], report: Report) -> Int { reports.count(each => each == report) }
 
 // Removes the first report and all that it's connected to, breadth first.
-fn take_first_signal(edit rest: List<Report>) -> List<Report> {
+fn take_first_chain(edit rest: List<Report>) -> List<Report> {
   require not rest.is_empty()
   claim not result.is_empty() and is_connected(result) and are_apart(result, rest)
   claim every report: Report {

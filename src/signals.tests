@@ -20,7 +20,7 @@ fn grouped(periods: [Period]) -> List<List<Period>> {
 expect grouped([]).is_empty()
 expect grouped([10, 7, 5, 14, 11]) == [[10, 5], [7, 14], [11]]
 
-test "a report that links to two signals makes them one" {
+test "a firm report that links to two signals makes them one" {
   expect grouped([1, 8]) == [[1], [8]]
   expect grouped([1, 8, 4]) == [[1, 4, 8]]
 }

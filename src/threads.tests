@@ -27,7 +27,7 @@ test "a star has one thread for each signal, a page at a time" {
   })
 }
 
-test "threads merge when a report links them, and part when it's withdrawn" {
+test "threads merge when a firm report links them, and part when it's withdrawn" {
   with_server(() => {
     ann = sign_up("ann")
     star = add_star(ann, "Vega")
@@ -72,6 +72,11 @@ fn Lettered.post(edit self, period: (Period, Uncertainty), day: Days, within: Un
   @ids.push(post_report(@member, @star, rhythm_of(period, (day, within))).text_at("id"))
 }
 
+fn Lettered.withdraw_last(edit self) {
+  id = @ids.pop() else panic("there's a report")
+  expect @member.delete("/reports/{id}").status() == 204
+}
+
 fn Lettered.letter(self, id: Str) -> Text {
   at = @ids.find_where(each => each == id) else panic("every report was posted here")
   "ABCDEFGH"[at..at + 1]
@@ -102,5 +107,55 @@ test "a rough guess that agrees with two planets joins only the sharper" {
 
     expect star.member.delete("/reports/{star.ids[1]}").status() == 204
     expect star.threads() == ["AC"]
+  })
+}
+
+test "a rough report goes by the simpler ratio before the sharper report" {
+  with_server(() => {
+    var star = Lettered()
+    star.post((10, 0.001), day: 0)
+    star.post((20.6, 0.0001), day: 17.6)
+    star.post((10, 0.5), day: 100, within: 0.02)
+    expect star.threads() == ["AC", "B"]
+  })
+}
+
+test "a report joins two threads only if it's good to a thousandth" {
+  with_server(() => {
+    var star = Lettered()
+    star.post((2, 0.0001), day: 0)
+    star.post((12, 0.0001), day: 0)
+    star.post((4, 0.004), day: 0)
+    expect star.threads() == ["ACB"]
+
+    star.withdraw_last()
+    star.post((4, 0.004000001), day: 0)
+    expect star.threads() == ["AC", "B"]
+  })
+}
+
+test "ambiguous timing puts a rough report in a thread only at 1:1" {
+  with_server(() => {
+    var star = Lettered()
+    star.post((5.66, 0.05), day: -1610.5)
+    star.post((11.38, 0.11), day: 215)
+    expect star.threads() == ["A", "B"]
+
+    star.post((5.67, 0.06), day: -700)
+    expect star.threads() == ["AC", "B"]
+    expect star.read()[0].reports[1].link
+      == LinkView { report: star.ids[0], ratio: "1:1", is_timing_ambiguous: true }
+  })
+}
+
+test "guesses from one dip share a thread, which has the oldest one's id" {
+  with_server(() => {
+    var star = Lettered()
+    for (name, period) in [("bo", (100, 40)), ("cy", (80, 30)), ("di", (130, 50))] {
+      star.member = sign_up(name)
+      star.post((Days(period.0), Days(period.1)), day: 0)
+    }
+
+    expect star.threads() == ["ABC"] and star.read()[0].id == star.ids[0]
   })
 }
