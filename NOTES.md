@@ -18,6 +18,7 @@
 5. The same rhythm on a nearby star is flagged as possible stray light, and never merged into my thread. If the thread wasn't compared with every nearby star, it says so, and leads me to the rest.
 6. Nobody else can post in my name, or change or withdraw what I posted.
 7. A post that the board has accepted isn't lost in a crash.
+8. If reports in two threads of a star agree, each thread points to the other, with the ratio. No other thread is pointed to.
 
 ## Other rules
 - Anyone may join. Every member sees every post and its author's name, but not what others follow.

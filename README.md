@@ -40,7 +40,7 @@ All but `/join`, `/login` and `/healthz` need a member's token.
 | `GET /reports/:id` | Shows a report with all of its `links` |
 | `POST /stars/:id/no-dips`, `GET /stars/:id/no-dips` | Reports an unbroken watch from `start` to `end` that saw no dip, or lists them |
 | `DELETE /reports/:id`, `DELETE /no-dips/:id` | Withdraws your own post |
-| `GET /stars/:id/threads` | Lists a star's threads, each with its `reports`, `no_dips` and `possible_stray_light` |
+| `GET /stars/:id/threads` | Lists a star's threads, each with its `reports`, `no_dips`, `possibly_same_signal` and `possible_stray_light` |
 | `GET /threads/:id` | Shows the thread that the report with this id is in |
 | `PUT /follows/:id`, `DELETE /follows/:id`, `GET /follows` | Follows a star, stops, or lists those that you follow |
 | `GET /feed` | Lists the threads of the stars that you follow |
@@ -59,7 +59,9 @@ A report is **firm** if its period's uncertainty is at most a thousandth of its 
 - Firm reports that agree are in one thread, as are those that a chain of firm reports connects.
 - A rough report goes into the thread of just one sharper report that it's linked to: the one with the simplest ratio, and of those the sharpest. 1:2 and 2:1 are equally simple. A link with ambiguous timing counts for this only at 1:1. If no link counts, the report starts a thread.
 
-This has a limit: two planets near a whole-number ratio can still share a thread, and one planet can have two.
+So reports in two threads may agree. A thread's `possibly_same_signal` has an entry for each such other thread of its star, oldest first. In it, `thread` is the other's id, `report` is this thread's first report that agrees with one there, and `link` leads from that to the oldest that it agrees with.
+
+The rule has a limit: two planets near a whole-number ratio can still share a thread, and one planet can have two.
 
 ## What's proved
 **Links**

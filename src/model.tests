@@ -12,6 +12,7 @@ pub data NoDip is Json { id: Text, author: Text, posted_at: Moment, watch: Watch
 pub data Link { report: Text, ratio: Text, is_timing_ambiguous: Bool }
 pub data Window { cycle: Int, start: Days, end: Days }
 pub data RuledOut { by: Text, window: Window }
+pub data Pointer { thread: Text, report: Text, link: Link }
 pub data Flag { star: Star, arcseconds: F64, report: Text, link: Link }
 
 pub data Report is Json {
@@ -37,6 +38,7 @@ pub data Thread is Json {
   star: Star,
   reports: List<ThreadReport>,
   no_dips: List<NoDip>,
+  possibly_same_signal: List<Pointer>,
   possible_stray_light: List<Flag>,
 }
 
@@ -89,7 +91,7 @@ pub fn Board.threads_on(self, star: Star) -> List<Thread> {
     signals.push(spread(report, members, (a, b) => link(a, b) is not none))
   }
 
-  signals.map(signal => @thread(star, signal))
+  signals.map(signal => @thread(star, signal, others: signals.filter(other => other != signal)))
 }
 
 pub fn Board.followed_by(self, member: Str) -> List<Star> {
@@ -159,7 +161,7 @@ fn goes_with(rough: Report, reports: [Report]) -> Text? {
   none
 }
 
-fn Board.thread(self, star: Star, signal: [Report]) -> Thread {
+fn Board.thread(self, star: Star, signal: [Report], others: [List<Report>]) -> Thread {
   no_dips = @no_dips_on(star)
   Thread {
     id: signal[0].id,
@@ -175,8 +177,19 @@ fn Board.thread(self, star: Star, signal: [Report]) -> Thread {
     no_dips: no_dips.filter(
       no_dip => signal.any(report => ruling(no_dip, report.rhythm) is not none)
     ),
+    possibly_same_signal: others.filter_map(other => @pointer(star, signal, other)),
     possible_stray_light: @flags(star, signal),
   }
+}
+
+fn Board.pointer(self, star: Star, signal: [Report], other: [Report]) -> Pointer? {
+  oldest_first = @reports_on(star).filter(report => other.has(report))
+  for report in signal {
+    found = links(report, oldest_first).first() else continue
+    return Pointer { thread: other[0].id, report: report.id, link: found }
+  }
+
+  none
 }
 
 fn Board.flags(self, star: Star, signal: [Report]) -> List<Flag> {

@@ -9,6 +9,7 @@ import ./pages { Page }
 import ./posts
 import ./reports { LinkView }
 import ./rhythm { Rhythm }
+import ./same_signal { Pointer }
 import ./signals { Report }
 import ./stars { StarView }
 import ./state { database, State }
@@ -27,6 +28,7 @@ pub data Thread {
   star: StarView,
   reports: List<ThreadReport>,
   no_dips: List<NoDipView>,
+  possibly_same_signal: List<Pointer>,
   possible_stray_light: List<Flag>,
   next_neighbor: Size?,
 }
@@ -64,6 +66,7 @@ spec fn Thread.follows_from(self, signal: [Report], evidence: Evidence) -> Bool 
     and @star == evidence.star
     and @has_reports(signal, evidence.no_dips)
     and @has_no_dips(signal, evidence.no_dips)
+    and same_signal.are_pointers_of(@possibly_same_signal, signal, evidence.signals)
     and @has_flags(signal, evidence.nearby.neighbors)
     and @next_neighbor == evidence.nearby.next
 }
@@ -158,10 +161,10 @@ fn with_report(state: State, id: Str, from_neighbor: Size) -> Thread? {
   }
 
   star = (try state.reports.get(id)).star
-  on_its_star = signals_on(state, star)
-  signal = on_its_star.first_where(each => each.any(report => report.id == id))
+  evidence = Evidence(state, star, signals_on(state, star), from_neighbor)
+  signal = evidence.signals.first_where(each => each.any(report => report.id == id))
     else panic("every report is in a signal")
-  Evidence(state, star, from_neighbor).thread(signal)
+  evidence.thread(signal)
 }
 
 // Returns the star's threads whose ids come after `after`, oldest first.
@@ -183,10 +186,11 @@ pub fn on_star(state: State, star: Str, after: Str, limit: Size) -> List<Thread>
   // However many stars others put nearby, a thread is small enough to send.
   claim every thread in result { thread.possible_stray_light.size <= 200 }
 
-  wanted = signals_on(state, star).filter(signal => signal[0].id > after)
+  all = signals_on(state, star)
+  wanted = all.filter(signal => signal[0].id > after)
   if wanted.is_empty() { return [] }  // The feed may pass over many such stars.
 
-  evidence = Evidence(state, star, from_neighbor: 0)
+  evidence = Evidence(state, star, all, from_neighbor: 0)
   wanted.first_items(limit).map(signal => evidence.thread(signal))
 }
 
@@ -204,23 +208,31 @@ fn signals_on(state: State, star: Str) -> List<List<Report>> {
 }
 
 // What all the threads of one star draw on.
-type Evidence { star: StarView, no_dips: List<NoDip>, nearby: Batch }
+type Evidence { star: StarView, signals: List<List<Report>>, no_dips: List<NoDip>, nearby: Batch }
 
 spec fn Evidence.is_all_on(self, state: State, star_id: Str, from_neighbor: Size) -> Bool {
   state.stars.row(star_id) is some(star)
     and @star == StarView { id: star_id, name: star.name, position: star.position }
+    and @signals == signals_on(state, star_id)
     and posts.are_all_on_star(@no_dips, state.no_dips, star_id)
     and @nearby.is_true_of(state, star_id, star.position, from_neighbor)
     and @nearby.is_within_limits()
 }
 
-fn Evidence.new(state: State, star_id: Str, from_neighbor: Size) -> Evidence {
+fn Evidence.new(
+  state: State,
+  star_id: Str,
+  take all: List<List<Report>>,
+  from_neighbor: Size,
+) -> Evidence {
+  proved require all == signals_on(state, star_id)
   claim result.is_all_on(state, star_id, from_neighbor)
   claim stray_light.are_different_stars(result.nearby.neighbors)
 
   star = state.star(star_id)
   Evidence {
     star: StarView(star_id, star),
+    signals: all,
     no_dips: posts.on_star(state.no_dips, star_id),
     nearby: Batch(state, star_id, star.position, from_neighbor),
   }
@@ -242,6 +254,7 @@ fn Evidence.thread(self, signal: [Report]) -> Thread {
     star: @star,
     reports: List.filled_by(signal.size, at => @report(signal[at], above: signal[..at])),
     no_dips: decisive.map(no_dip => NoDipView(no_dip)),
+    possibly_same_signal: same_signal.pointers(signal, @signals),
     possible_stray_light: @nearby.neighbors.filter_map(neighbor => neighbor.flag(signal)),
     next_neighbor: @nearby.next,
   }

@@ -90,6 +90,15 @@ fn Lettered.threads(self) -> List<Text> {
   @read().map(thread => thread.reports.map(report => @letter(report.id)).join(""))
 }
 
+// Each thread's `possibly_same_signal`. "B: A 1:2 C" points to thread B, by a link from A to C, and
+// a question mark after the ratio means that the timing is ambiguous.
+fn Lettered.pointers(self) -> List<List<Text>> {
+  @read().map(thread => thread.possibly_same_signal.map(pointer => {
+    ratio = pointer.link.ratio + if pointer.link.is_timing_ambiguous { "?" } else { "" }
+    "{@letter(pointer.thread)}: {@letter(pointer.report)} {ratio} {@letter(pointer.link.report)}"
+  }))
+}
+
 test "a rough guess that agrees with two planets joins only the sharper" {
   with_server(() => {
     var star = Lettered()
@@ -97,6 +106,7 @@ test "a rough guess that agrees with two planets joins only the sharper" {
     star.post((13, 0.001), day: 3)
     star.post((12, 3), day: 120, within: 0.02)
     expect star.threads() == ["A", "BC"]
+    expect star.pointers() == [["B: A 1:1 C"], ["A: C 1:1 A"]]
 
     guess = star.member.get("/reports/{star.ids[2]}")
     expect guess.int_at("links.size") == 2
@@ -107,6 +117,7 @@ test "a rough guess that agrees with two planets joins only the sharper" {
 
     expect star.member.delete("/reports/{star.ids[1]}").status() == 204
     expect star.threads() == ["AC"]
+    expect star.member.get("/threads/{star.ids[0]}").json_at("possibly_same_signal") == "[]"
   })
 }
 
@@ -117,6 +128,7 @@ test "a rough report goes by the simpler ratio before the sharper report" {
     star.post((20.6, 0.0001), day: 17.6)
     star.post((10, 0.5), day: 100, within: 0.02)
     expect star.threads() == ["AC", "B"]
+    expect star.pointers() == [["B: C 1:2 B"], ["A: B 2:1 C"]]
   })
 }
 
@@ -131,6 +143,7 @@ test "a report joins two threads only if it's good to a thousandth" {
     star.withdraw_last()
     star.post((4, 0.004000001), day: 0)
     expect star.threads() == ["AC", "B"]
+    expect star.pointers() == [["B: C 1:3 B"], ["A: B 3:1 C"]]
   })
 }
 
@@ -140,6 +153,7 @@ test "ambiguous timing puts a rough report in a thread only at 1:1" {
     star.post((5.66, 0.05), day: -1610.5)
     star.post((11.38, 0.11), day: 215)
     expect star.threads() == ["A", "B"]
+    expect star.pointers() == [["B: A 1:2? B"], ["A: B 2:1? A"]]
 
     star.post((5.67, 0.06), day: -700)
     expect star.threads() == ["AC", "B"]
@@ -157,5 +171,38 @@ test "guesses from one dip share a thread, which has the oldest one's id" {
     }
 
     expect star.threads() == ["ABC"] and star.read()[0].id == star.ids[0]
+    expect star.pointers() == [[]]
+  })
+}
+
+test "a thread points from its first report that agrees, to the other thread's oldest" {
+  with_server(() => {
+    var star = Lettered()
+    for period in [1, 12, 4] { star.post((Days(period), 0), day: 0) }
+    star.post((7, 0), day: 0)
+    star.post((7, 0.5), day: 0)
+    expect star.threads() == ["ACB", "DE"] and star.pointers() == [[], []]
+
+    star.post((7, 1), day: 0)
+    expect star.threads() == ["ACB", "DEF"]
+    expect star.pointers() == [["D: C 1:2 F"], ["A: F 1:2 B"]]
+  })
+}
+
+test "a thread points to threads that are on other pages, oldest first" {
+  with_server(() => {
+    var star = Lettered()
+    for period in [11, 13, 17] { star.post((Days(period), 0), day: 0) }
+    star.post((13, 4), day: 0)
+    expect star.threads() == ["AD", "B", "C"]
+    expect star.pointers() == [["B: D 1:1 B", "C: D 1:1 C"], ["A: B 1:1 D"], ["A: C 1:1 D"]]
+
+    expect star.member.put("/follows/{star.star}", "").status() == 204
+    for path in ["/feed", "/stars/{star.star}/threads"] {
+      page = star.member.get("{path}?limit=1")
+      expect page.text_at("items.0.possibly_same_signal.1.thread") == star.ids[2]
+      next = star.member.get("{path}?limit=1&from={page.text_at("next")}")
+      expect next.text_at("items.0.possibly_same_signal.0.thread") == star.ids[0]
+    }
   })
 }
