@@ -58,3 +58,22 @@ test "a watch that's backward, in the future or of an unknown star is refused" {
     expect ann.post("/stars/nothing/no-dips", `{"start":2460000,"end":2460001}`).status() == 404
   })
 }
+
+test "a watch of more than 200 days is refused, and rules nothing out" {
+  with_server(() => {
+    ann = sign_up("ann")
+    star = add_star(ann, "Vega")
+    (path, report) = ("/stars/{star}/no-dips", add_report(ann, star, period: 10, day: 0))
+    for body in [
+      `{"start":2450044.8,"end":2460044.9}`,
+      `{"start":2460000,"end":2460200.000000001}`,
+    ] {
+      refused = ann.post(path, body)
+      expect refused.status() == 400 and refused.text_at("error") == "too_long"
+    }
+
+    expect ann.get(path).int_at("items.size") == 0
+    expect not ann.get("/threads/{report}").contains("ruled_out")
+    expect ann.post(path, `{"start":2460000,"end":2460200}`).status() == 201
+  })
+}
