@@ -151,6 +151,12 @@ pub State is saved_state.Stored {
     kept_star_exists = tx.keeps_rule("a post is about a star on the board", star_exists)
     proved require kept_star_exists
 
+    // This isn't a rule of the type, since an older board may hold longer ones.
+    short_watches =
+      no_dips.all_new_values(before.no_dips, post => post.content, it => it.end - it.start <= 200)
+    kept_short_watches = tx.keeps_rule("a new watch is at most 200 days long", short_watches)
+    proved require kept_short_watches
+
     own_follows = follows.all_changes(before.follows, ((member, _), _, _) => member == tx.user_id)
     kept_own_follows = tx.keeps_rule("a member can change only their own follows", own_follows)
     proved require kept_own_follows

@@ -153,6 +153,13 @@ test "a post is about a star on the board" {
   }))
 }
 
+test "a new watch is at most 200 days long" {
+  longest = Post { ..no_dip("bo"), content: Watch { start: 2_460_000, end: 2_460_200 } }
+  too_long = Post { ..longest, content: Watch { start: 2_460_000, end: 2_460_200.000000001 } }
+  expect is_allowed("bo", state => state.no_dips.put("new", longest))
+  expect not is_allowed("bo", state => state.no_dips.put("new", too_long))
+}
+
 test "a star has at most 500 posts, and a member 50 on one star and 2,000 in all" {
   var by_many = State {}, by_one = State {}, spread = State {}
   for count in 1..=2_001 {
