@@ -27,6 +27,7 @@
 - A period is above 0 and at most 100,000 days, and its uncertainty is less than it. A dip's uncertainty is at most 100,000 days. Either may be 0.
 - A Julian date is from 2,400,000 to 2,500,000, so a shortened one such as BTJD is refused. A tenth decimal place is refused, and not rounded.
 - A dip's time may be in the future, as in a prediction. A watch can't end more than 15 minutes from now.
+- A watch of more than 200 days gets `too_long` even if it also ends in the future. Longer ones that an older board holds are still listed, and rule periods out.
 - If several ratios fit, the link states the simplest: that whose larger number is least, and then its smaller. If both 2:3 and 3:2 fit, say, the report with the shorter period gets the smaller number. Equal periods go by the period's uncertainty, then the dip's time, then its uncertainty.
 - A thread's id is that of its earliest report. Next come those of its reports that are linked to that one, oldest first, then those linked to the second, and so on. Each shows its link to the first one above it that it agrees with.
 - Only reported periods are ruled out. Such a report stays in its thread, keeps its links, and names the first no-dip posted that rules it out.

@@ -38,7 +38,7 @@ All but `/join`, `/login` and `/healthz` need a member's token.
 | `PUT /stars/:id/position` | Corrects `ra` and `dec` |
 | `POST /stars/:id/reports` | Reports a `period`, a `dip_time` and the `_uncertainty` of each |
 | `GET /reports/:id` | Shows a report with all of its `links` |
-| `POST /stars/:id/no-dips`, `GET /stars/:id/no-dips` | Reports an unbroken watch from `start` to `end` that saw no dip, or lists them |
+| `POST /stars/:id/no-dips`, `GET /stars/:id/no-dips` | Reports an unbroken watch from `start` to `end` that saw no dip, or lists them. One of more than 200 days gets 400 `too_long` |
 | `DELETE /reports/:id`, `DELETE /no-dips/:id` | Withdraws your own post |
 | `GET /stars/:id/threads` | Lists a star's threads, each with its `reports`, `no_dips`, `possibly_same_signal` and `possible_stray_light` |
 | `GET /threads/:id` | Shows the thread that the report with this id is in |
@@ -85,7 +85,7 @@ The rule has a limit: two planets near a whole-number ratio can still share a th
 - A thread has a flag for exactly those in the batch on which a report agrees with one of its own. The flag names such a pair, and their link, and no star is flagged twice.
 
 **Members**
-- No route saves a post under another member's account or name, edits a post, removes someone else's, or posts about an unknown star. None changes another member's follows or a star that they keep, removes or renames a star, or adds one under a name that's taken. These rules are also checked on every write.
+- No route saves a post under another member's account or name, edits a post, removes someone else's, posts about an unknown star, or saves a new watch of more than 200 days. None changes another member's follows or a star that they keep, removes or renames a star, or adds one under a name that's taken. These rules are also checked on every write.
 - A member's feed doesn't depend on what anyone else follows.
 
 The proofs trust the server library's store and sign-in. Apart from the rules on writes, they stop at the functions that build a report, a thread or the feed, and say nothing of a request that panics or runs out of time.

@@ -38,6 +38,10 @@ pub fn NoDipView.new(no_dip: NoDip) -> NoDipView {
 fn create(caller: SignedIn<Text>, request: Request, id: Str, watched: Watch) -> Response {
   database.write(request, caller, (state, tx) => {
     if not state.stars.has(id) { fail error.not_found() }
+    if watched.is_too_long() {
+      fail error.bad_request("a watch can't be longer than 200 days", code: "too_long")
+    }
+
     if not watched.is_over(tx.now) {
       fail error.bad_request("a watch can't end in the future", code: "not_over")
     }

@@ -55,6 +55,7 @@ test "a watch that's backward, in the future or of an unknown star is refused" {
     path = "/stars/{add_star(ann, "Vega")}/no-dips"
     expect ann.post(path, `{"start":2460001,"end":2460000}`).status() == 400
     expect ann.post(path, `{"start":2460000,"end":2470000}`).status() == 400
+    expect ann.post(path, `{"start":2469999,"end":2470000}`).text_at("error") == "not_over"
     expect ann.post("/stars/nothing/no-dips", `{"start":2460000,"end":2460001}`).status() == 404
   })
 }

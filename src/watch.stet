@@ -6,6 +6,9 @@ import ./rhythm { Days, JulianDate, Rhythm }
 pub data Watch { start: JulianDate, end: JulianDate } where start < end, "start must be before end"
 pub Watch is Json
 
+// Only a new watch is refused for this. Saved ones are read as this type, and may be longer.
+pub fn Watch.is_too_long(self) -> Bool { @end - @start > 200 }
+
 const unix_epoch: Days = 2_440_587.5
 
 // A barycentric date can be ten minutes ahead of UTC, and an observer's clock may be fast too.
