@@ -4,7 +4,7 @@
 - **How small is a small ratio?** Both numbers are from 1 to 4.
 - **How near is a nearby star?** Within 150 arcseconds, which is about seven TESS pixels.
 - **Is an uncertainty a bound or a standard deviation?** It's taken as a hard bound, so uncertainties add up plainly. A member who wants three sigma posts three sigma.
-- **Should there be a moderator, or a limit on who joins?** There's neither, and only its author can withdraw a post. So one no-dip that claims an unbroken watch since 1858 rules out a star's periods, ten accounts can fill a star, and whoever adds a star first can keep it in the wrong place. A member can be "аnn", with a Cyrillic letter, beside "ann". Stars stay when their keeper leaves, so nothing limits their number, and each one at about a star's declination slows the reading of its threads a little.
+- **Should there be a moderator, or a limit on who joins?** There's neither, and only its author can withdraw a post. So one no-dip that claims an unbroken watch since 1858 rules out a star's periods, ten accounts can fill a star, and whoever adds a star first can keep it in the wrong place. Stars stay when their keeper leaves, so nothing limits their number, and each one at about a star's declination slows the reading of its threads a little.
 - **Is it enough for a thread to show the flags of its nearest 200 neighbors?** The rest take further requests. A reader who doesn't make those can miss a flag behind a crowd of nearer stars. The alternative is to refuse stars on a crowded spot, which would let a pest keep real ones out for good.
 - **Does a window include the dip's length?** No, since the spec's reports give none. A member can add half of it to the uncertainty of the dip's time.
 - **What does a follower follow?** A star, and so every signal on it, including those found later.
@@ -22,6 +22,7 @@
 
 ## Other rules
 - Anyone may join. Every member sees every post and its author's name, but not what others follow.
+- A member's name takes up to 64 bytes, is unique apart from case, and can't be "." or "..". Members who joined with characters that are no longer allowed keep their names, and can log in and post.
 - A star's name takes up to 100 bytes, and is unique apart from case, spaces of any kind, invisible characters, the kind of dash or minus, and raised, wide or styled forms such as "¹". It needs a visible character. Letters of different scripts stay different, even if they look alike. Two catalog names for one star count as two nearby stars.
 - The member who adds a star is its keeper, and only they can correct its position. Once they've left, the next member to correct it becomes its keeper.
 - A period is above 0 and at most 100,000 days, and its uncertainty is less than it. A dip's uncertainty is at most 100,000 days. Either may be 0.

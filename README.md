@@ -31,7 +31,7 @@ All but `/join`, `/login` and `/healthz` need a member's token.
 
 | Route | What it does |
 |-|-|
-| `POST /join`, `POST /login` | Takes `name` and `password`, and returns a `token` |
+| `POST /join`, `POST /login` | Takes `name` and `password`, and returns a `token`. A new name may have only ASCII letters and digits, `.`, `_` and `-`, and any other gets 400 `bad_name` |
 | `POST /logout`, `DELETE /me` | Ends the session, or the account |
 | `POST /stars` | Adds a star, with its `name` and its `position` of `ra` and `dec` in degrees |
 | `GET /stars?name=`, `GET /stars/:id` | Finds stars by the start of their name, or shows one |

@@ -1,4 +1,5 @@
 // Signing up, logging in and leaving.
+import error
 import server/account
 import server/http { Anyone, NoLimit, Request, Response, SignedIn }
 import server/members
@@ -18,8 +19,18 @@ pub fn add_routes(edit router: http.Router<Text>) {
   members.on_removed(edit router, database, State.remove_member)
 }
 
+// Letters of other scripts can pass for these. Only a new name is tested, so that members who
+// joined with another can still log in.
+fn is_plain(name: Str) -> Bool {
+  name.bytes.all(byte => byte is 'a'..='z' | 'A'..='Z' | '0'..='9' | '.' | '_' | '-')
+}
+
 // server/members limits these two itself.
 fn join(_: Anyone<NoLimit>, request: Request) -> Response {
+  if not is_plain(members.login_in(request, "name").name) {
+    fail error.bad_request("a name may have only A-Z, a-z, 0-9, '.', '_' and '-'", code: "bad_name")
+  }
+
   members.sign_up_by_name(request, database)
 }
 
