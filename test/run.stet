@@ -4,13 +4,11 @@
 import exec
 import json { Json }
 import settings
-import unix
 import web
+import ./program { sign_in, start, stop }
 
 type Days = Decimal(9)
 
-data Login is Json { name: Text, password: Text }
-data Joined is Json { token: Text }
 data Saved is Json { id: Text }
 
 data Rhythm is Json {
@@ -29,22 +27,6 @@ data Threads is Json { items: List<Thread> }
 const member_count = 10
 const posts_per_member = 50
 const stars_per_member = 2_000
-
-// Starts the server, and waits until it says that it's ready.
-fn start() -> exec.Child {
-  program = settings.program("PROGRAM") else panic("PROGRAM isn't set")
-  options = exec.Start { output: :pipe, error: :inherit, overrides: exec.any_environment() }
-  :started(server) = exec.start(program, options) else panic("the server didn't start")
-  if Exec.stream(server, :output)?.next() is none { panic("the server didn't start") }
-  server
-}
-
-fn sign_up(url: Url, name: Str) -> web.Client {
-  guest = web.Client { site: web.site(url) }
-  login = Login { name, password: "a long password" }
-  token = guest.post_json<Joined>("/join", json.encode(login)).token
-  web.Client { ..guest, auth: web.bearer_from_secret(copy token, url) }
-}
 
 fn add_star(member: web.Client, name: Str, ra: Int) -> Text {
   place = json.object().put("ra", ra).put("dec", 20)
@@ -96,7 +78,7 @@ fn read_crowded_feed(follower: web.Client, pest: web.Client) {
 fn main() {
   url = settings.url("URL") else panic("URL isn't set")
   var server = start()
-  members = List.filled_by(member_count, number => sign_up(url, "member{number}"))
+  members = List.filled_by(member_count, number => sign_in(url, "/join", "member{number}"))
   (star, neighbor) = (add_full_star(members, "Faint"), add_full_star(members, "Bright"))
 
   _ = exec.stop(server, :kill, 0s)
@@ -112,11 +94,7 @@ fn main() {
     panic("the neighbor isn't flagged")
   }
 
-  read_crowded_feed(members[0], sign_up(url, "pest"))
+  read_crowded_feed(members[0], sign_in(url, "/join", "pest"))
 
-  // On Windows, :term is a kill.
-  stopped = exec.stop(server, :term, 10s)
-  if stopped is not :exited(0) and Process.system() is not :windows {
-    panic("the server didn't stop cleanly")
-  }
+  stop(server)
 }

@@ -1,0 +1,1 @@
+ú­7î¥	ñ¿F5ç·4’Öª`l¡<‹=–<ƒ,ƒ	€
