@@ -143,7 +143,10 @@ fn take_first_chain(edit rest: List<Report>) -> List<Report> {
     }
 
     found = rest.filter(other => are_linked(signal[searched], other))
-    rest.retain(other => not are_linked(signal[searched], other))
+    if not found.is_empty() {
+      rest.retain(other => not are_linked(signal[searched], other))
+    }
+
     signal.append(found)
     searched += 1
   }
