@@ -1,6 +1,8 @@
 // Sorts a star's reports into signals. A signal has the firm reports that a chain of links between
 // them connects. A rough report goes with one sharper report, so it can't join two signals.
-import ./anchors { firm, is_firm }
+part signal_lemmas
+
+import ./anchors { firm, is_anchor, is_firm }
 import ./link
 import ./posts { Entry }
 import ./rhythm { Rhythm }
@@ -51,12 +53,40 @@ spec fn are_together(signals: [List<Report>], a: Report, b: Report) -> Bool {
   any signal in signals { signal.has(a) and signal.has(b) }
 }
 
+// The rule puts the report in the other's signal.
+spec fn rests_on(report: Report, other: Report, reports: [Report]) -> Bool {
+  if firm(report) {
+    firm(other) and agree(other, report)
+  } else {
+    is_anchor(other, report, reports)
+  }
+}
+
+// Each report but the first rests on one before it.
+spec fn is_built_up(signal: [Report], reports: [Report]) -> Bool {
+  every later in 1..signal.size {
+    any earlier in 0..later { rests_on(signal[later], signal[earlier], reports) }
+  }
+}
+
+spec fn have_same_reports(these: [Report], those: [Report]) -> Bool {
+  (every report in these { those.has(report) }) and every report in those { these.has(report) }
+}
+
+// Reports share a signal where the rule says so, and for no other reason.
+spec fn follow_the_rule(signals: [List<Report>], reports: [Report]) -> Bool {
+  (every report in reports, other in reports {
+    if rests_on(report, other, reports) { are_together(signals, report, other) }
+  })
+    and every signal in signals {
+      any order: List<Report> {
+        have_same_reports(order, signal) and is_built_up(order, reports)
+      }
+    }
+}
+
 pub spec fn are_signals_of(signals: [List<Report>], reports: [Report]) -> Bool {
-  share_out(signals, reports)
-    and (every a in reports, b in reports {
-      if firm(a) and firm(b) and agree(a, b) { are_together(signals, a, b) }
-    })
-    and are_in_order(signals)
+  share_out(signals, reports) and follow_the_rule(signals, reports) and are_in_order(signals)
 }
 
 pub fn group(reports: [Report]) -> List<List<Report>> {
@@ -66,18 +96,45 @@ pub fn group(reports: [Report]) -> List<List<Report>> {
     every report in signal { reports.has(report) }
   }
 
-  gather(reports).map(signal => in_order_of_links(signal)).sorted_by(signal => signal[0].id[..])
+  gathered = gather(reports)
+  proof nothing_is_shared_twice(gathered, reports)
+  ordered = gathered.map(signal => in_order_of_links(signal))
+  proof reordering_keeps_the_rule(gathered, ordered, reports)
+  spec unsorted = ordered
+  sorted = ordered.sorted_by(signal => signal[0].id[..])
+  proof sorting_keeps_the_rule(unsorted, sorted, reports)
+  sorted
 }
 
 // Decides which reports share a signal. An anchor is sharper than its report, so it's placed first.
 fn gather(reports: [Report]) -> List<List<Report>> {
+  proved require posts.are_oldest_first(reports)
+  claim share_out(result, reports) and follow_the_rule(result, reports)
+
   ranked = anchors.sharpest_first(reports)
-  var signals = chains(reports.filter(is_firm))
+  var signals = firm_signals(reports)
   for at, report in ranked {
+    invariant every signal in signals {
+      not signal.is_empty() and is_connected(signal) and is_built_up(signal, reports)
+    }
+
+    invariant every each: Report {
+      signals.sum(signal => copies(signal, each))
+        == if firm(each) { copies(reports, each) } else { copies(ranked[..at], each) }
+    }
+
+    invariant every each in reports, other in reports {
+      if (firm(each) or ranked[..at].has(each)) and rests_on(each, other, reports) {
+        are_together(signals, each, other)
+      }
+    }
+
     if is_firm(report) { continue }
+    proof anchors.anchor_depends_on_sharper(report, ranked[..at], reports)
     if anchors.choose(report, ranked[..at]) is some(anchor) {
-      home = signals.find_where(signal => signal.has(anchor)) else panic("an anchor is placed")
-      signals[home].push(report)
+      prove copies(ranked[..at], anchor) > 0 and copies(reports, anchor) > 0
+      proof counted_report_is_in_a_signal(signals, anchor)
+      add_beside(edit signals, report, anchor, proof_only(reports))
     } else {
       signals.push([report])
     }
@@ -86,10 +143,73 @@ fn gather(reports: [Report]) -> List<List<Report>> {
   signals
 }
 
+fn firm_signals(reports: [Report]) -> List<List<Report>> {
+  claim every signal in result {
+    not signal.is_empty() and is_connected(signal) and is_built_up(signal, reports)
+  }
+
+  claim every each: Report {
+    result.sum(signal => copies(signal, each)) == if firm(each) { copies(reports, each) } else { 0 }
+  }
+
+  claim every a in reports, b in reports {
+    if firm(a) and firm(b) and agree(b, a) { are_together(result, a, b) }
+  }
+
+  firm_ones = reports.filter(is_firm)
+  signals = chains(firm_ones)
+  proof firm_chains_follow_the_rule(signals, firm_ones, reports)
+  signals
+}
+
+fn add_beside(
+  edit signals: List<List<Report>>,
+  report: Report,
+  anchor: Report,
+  reports: ProofOnly<List<Report>>,
+) {
+  proved require rests_on(report, anchor, reports) and agree(report, anchor)
+  proved require any signal in signals { signal.has(anchor) }
+  proved require every signal in signals {
+    not signal.is_empty() and is_connected(signal) and is_built_up(signal, reports)
+  }
+
+  claim every signal in signals {
+    not signal.is_empty() and is_connected(signal) and is_built_up(signal, reports)
+  }
+
+  claim every each: Report {
+    signals.sum(signal => copies(signal, each))
+      == (old signals).sum(signal => copies(signal, each)) + if each == report { 1 } else { 0 }
+  }
+
+  claim are_together(signals, report, anchor)
+  claim every a: Report, b: Report {
+    if are_together(old signals, a, b) { are_together(signals, a, b) }
+  }
+
+  proof link.agreement_is_mutual(report.content, anchor.content)
+  home = signals.find_where(signal => signal.has(anchor)) else panic("an anchor is placed")
+  signals[home].push(report)
+}
+
 // The earliest report comes first, then those linked to it, then those linked to the second.
 fn in_order_of_links(signal: [Report]) -> List<Report> {
+  proved require not signal.is_empty() and is_connected(signal)
+  claim is_reordered(result, signal)
+
   var rest = signal.sorted_by(report => report.id[..])
-  take_first_chain(edit rest)
+  chain = take_first_chain(edit rest)
+  proof one_chain_takes_all(signal, chain, rest)
+  chain
+}
+
+spec fn is_reordered(ordered: [Report], signal: [Report]) -> Bool {
+  not ordered.is_empty()
+    and is_connected(ordered)
+    and have_same_reports(ordered, signal)
+    and (every report: Report { copies(ordered, report) == copies(signal, report) })
+    and every report in ordered { ordered[0].id <= report.id }
 }
 
 // Each of these has all the reports that a chain of links connects.

@@ -1,0 +1,112 @@
+// Steps of the proofs in signals.stet.
+part of signals
+
+proof fn firm_chains_follow_the_rule(
+  signals: [List<Report>],
+  firm_ones: [Report],
+  reports: [Report],
+) {
+  require share_out(signals, firm_ones) and every report in firm_ones { firm(report) }
+  require every later in 0..signals.size {
+    every earlier in 0..later { are_apart(signals[earlier], signals[later]) }
+  }
+
+  claim every signal in signals { is_built_up(signal, reports) }
+  claim every a in firm_ones, b in firm_ones {
+    if agree(b, a) { are_together(signals, a, b) }
+  }
+
+  same_reports_are_shared_out(signals, firm_ones)
+  prove every a: Report, b: Report { agree(a, b) == agree(b, a) } by {
+    link.agreement_is_mutual(a.content, b.content)
+  }
+}
+
+proof fn counted_report_is_in_a_signal(signals: [List<Report>], report: Report) {
+  require signals.sum(signal => copies(signal, report)) > 0
+  claim any signal in signals { signal.has(report) }
+}
+
+proof fn same_reports_are_shared_out(signals: [List<Report>], reports: [Report]) {
+  require share_out(signals, reports)
+  claim every signal in signals {
+    every report in signal { reports.has(report) }
+  }
+
+  claim every report in reports { are_together(signals, report, report) }
+}
+
+proof fn one_chain_takes_all(signal: [Report], chain: [Report], rest: [Report]) {
+  require is_connected(signal) and not chain.is_empty() and are_apart(chain, rest)
+  require every report: Report {
+    copies(chain, report) + copies(rest, report) == copies(signal, report)
+  }
+
+  claim rest.is_empty()
+
+  prove every a: Report, b: Report { agree(a, b) == agree(b, a) } by {
+    link.agreement_is_mutual(a.content, b.content)
+  }
+
+  prove every report in signal { chain.has(report) or rest.has(report) }
+  prove every report in chain { signal.has(report) and not rest.has(report) }
+  prove every report in rest { signal.has(report) }
+  prove every at in 0..signal.size { chain.has(signal[at]) == chain.has(signal[0]) }
+}
+
+proof fn nothing_is_shared_twice(signals: [List<Report>], reports: [Report]) {
+  require posts.are_oldest_first(reports) and share_out(signals, reports)
+  claim every signal in signals {
+    every report in signal { reports.has(report) }
+  }
+
+  claim every report in reports { are_together(signals, report, report) }
+  claim every later in 0..signals.size {
+    every earlier in 0..later {
+      every report in signals[later] { not signals[earlier].has(report) }
+    }
+  }
+
+  prove every report: Report { copies(reports, report) <= 1 }
+}
+
+proof fn reordering_keeps_the_rule(
+  signals: [List<Report>],
+  ordered: [List<Report>],
+  reports: [Report],
+) {
+  require share_out(signals, reports) and follow_the_rule(signals, reports)
+  require ordered.size == signals.size
+    and every at in 0..signals.size { is_reordered(ordered[at], signals[at]) }
+  claim share_out(ordered, reports) and follow_the_rule(ordered, reports)
+}
+
+proof fn sorting_keeps_the_rule(
+  signals: [List<Report>],
+  sorted: [List<Report>],
+  reports: [Report],
+) {
+  require posts.are_oldest_first(reports)
+  require share_out(signals, reports) and follow_the_rule(signals, reports)
+  require every signal in signals {
+    every report in signal { signal[0].id <= report.id }
+  }
+
+  require is_permutation(sorted, signals)
+  require every later in 0..sorted.size {
+    every earlier in 0..later {
+      sorted[earlier].is_empty()
+        or sorted[later].is_empty()
+        or sorted[earlier][0].id <= sorted[later][0].id
+    }
+  }
+
+  claim are_signals_of(sorted, reports)
+  claim every signal in sorted {
+    every report in signal { reports.has(report) }
+  }
+
+  prove share_out(sorted, reports)
+
+  nothing_is_shared_twice(sorted, reports)
+}
