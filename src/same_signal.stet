@@ -40,6 +40,14 @@ pub spec fn are_pointers_of(pointers: [Pointer], ours: [Report], on_star: [List<
   pointers.size == due.size and every at in 0..due.size { pointers[at].is_true_of(ours, due[at]) }
 }
 
+pub proof fn pointing_is_mutual(ours: [Report], theirs: [Report]) {
+  claim should_point(ours, theirs) == should_point(theirs, ours)
+
+  prove every a: Report, b: Report { signals.agree(a, b) == signals.agree(b, a) } by {
+    link.agreement_is_mutual(a.content, b.content)
+  }
+}
+
 pub fn pointers(ours: [Report], on_star: [List<Report>]) -> List<Pointer> {
   claim are_pointers_of(result, ours, on_star)
 

@@ -110,3 +110,95 @@ proof fn sorting_keeps_the_rule(
 
   nothing_is_shared_twice(sorted, reports)
 }
+
+spec fn have_same_sharper(guess: Report, these: [Report], those: [Report]) -> Bool {
+  every report: Report {
+    if sharper(report, guess) { these.has(report) == those.has(report) }
+  }
+}
+
+// What a sharper report rests on is sharper too, and is the same on both boards.
+proof fn sharper_rests_on_sharper(
+  guess: Report,
+  report: Report,
+  other: Report,
+  these: [Report],
+  those: [Report],
+) {
+  require not firm(guess) and have_same_sharper(guess, these, those)
+  claim if sharper(report, guess) and rests_on(report, other, these) {
+    sharper(other, guess) and rests_on(report, other, those)
+  }
+
+  anchors.only_firm_is_sharper_than_firm(other, guess)
+  anchors.sharper_is_transitive(other, report, guess)
+  if sharper(report, guess) {
+    prove every each: Report {
+      if sharper(each, report) { these.has(each) == those.has(each) }
+    } by {
+      anchors.sharper_is_transitive(each, report, guess)
+    }
+
+    anchors.anchor_depends_on_sharper(report, these, those)
+  }
+}
+
+// Going back through `order`, a sharper report leads to the first one, without leaving its signal.
+proof fn sharper_report_is_with_the_first(
+  guess: Report,
+  order: [Report],
+  at: Int,
+  these: [Report],
+  signals: [List<Report>],
+  those: [Report],
+) {
+  require not firm(guess) and have_same_sharper(guess, these, those)
+  require is_built_up(order, these) and every report in order { these.has(report) }
+  require posts.are_oldest_first(those)
+    and share_out(signals, those)
+    and follow_the_rule(signals, those)
+  require 0 <= at < order.size and sharper(order[at], guess)
+  claim are_together(signals, order[at], order[0])
+  decreases at
+
+  nothing_is_shared_twice(signals, those)
+  prove every earlier in 0..at {
+    if rests_on(order[at], order[earlier], these) { are_together(signals, order[at], order[0]) }
+  } by {
+    sharper_rests_on_sharper(guess, order[at], order[earlier], these, those)
+    sharper_report_is_with_the_first(guess, order, earlier, these, signals, those)
+    prove are_together(signals, order[at], order[earlier])
+  }
+}
+
+proof fn sharper_reports_stay_together(
+  guess: Report,
+  ours: [List<Report>],
+  these: [Report],
+  theirs: [List<Report>],
+  those: [Report],
+  a: Report,
+  b: Report,
+) {
+  require not firm(guess) and have_same_sharper(guess, these, those)
+  require sharper(a, guess) and sharper(b, guess) and posts.are_oldest_first(those)
+  require are_signals_of(ours, these) and are_signals_of(theirs, those)
+  claim if are_together(ours, a, b) { are_together(theirs, a, b) }
+
+  same_reports_are_shared_out(ours, these)
+  nothing_is_shared_twice(theirs, those)
+  prove every order: List<Report> {
+    if is_built_up(order, these)
+        and order.has(a)
+        and order.has(b)
+        and (every report in order { these.has(report) }) {
+      are_together(theirs, a, b)
+    }
+  } by {
+    prove every at in 0..order.size {
+      if sharper(order[at], guess) { are_together(theirs, order[at], order[0]) }
+    } by {
+      sharper_report_is_with_the_first(guess, order, at, these, theirs, those)
+    }
+  }
+}

@@ -2,7 +2,7 @@
 // them connects. A rough report goes with one sharper report, so it can't join two signals.
 part signal_lemmas
 
-import ./anchors { firm, is_anchor, is_firm }
+import ./anchors { firm, is_anchor, is_firm, sharper }
 import ./link
 import ./posts { Entry }
 import ./rhythm { Rhythm }
@@ -104,6 +104,26 @@ pub fn group(reports: [Report]) -> List<List<Report>> {
   sorted = ordered.sorted_by(signal => signal[0].id[..])
   proof sorting_keeps_the_rule(unsorted, sorted, reports)
   sorted
+}
+
+// Posting or withdrawing a rough report never changes which sharper reports share a signal.
+pub proof fn a_guess_leaves_sharper_reports_alone(
+  guess: Report,
+  without_it: [Report],
+  with_it: [Report],
+  a: Report,
+  b: Report,
+) {
+  require posts.are_oldest_first(without_it) and posts.are_oldest_first(with_it)
+  require every report: Report {
+    with_it.has(report) == (report == guess or without_it.has(report))
+  }
+
+  require not firm(guess) and sharper(a, guess) and sharper(b, guess)
+  claim are_together(group(with_it), a, b) == are_together(group(without_it), a, b)
+
+  sharper_reports_stay_together(guess, group(with_it), with_it, group(without_it), without_it, a, b)
+  sharper_reports_stay_together(guess, group(without_it), without_it, group(with_it), with_it, a, b)
 }
 
 // Decides which reports share a signal. An anchor is sharper than its report, so it's placed first.
