@@ -1,6 +1,6 @@
 // Runs the built server with as many posts as two neighboring stars can have, and kills it. Then
-// one member crowds another's star. This starts in an empty folder, with the program's path in
-// PROGRAM and its address in URL.
+// one member crowds another's star, and a star beside it is filled with rough guesses. This starts
+// in an empty folder, with the program's path in PROGRAM and its address in URL.
 import exec
 import json { Json }
 import settings
@@ -21,7 +21,15 @@ data Rhythm is Json {
 data Ruling { by: Text }
 data Report { ruled_out: Ruling? }
 data Flag { star: Saved }
-data Thread { reports: List<Report>, no_dips: List<Saved>, possible_stray_light: List<Flag> }
+data Pointer { thread: Text }
+
+data Thread {
+  reports: List<Report>,
+  no_dips: List<Saved>,
+  possibly_same_signal: List<Pointer>,
+  possible_stray_light: List<Flag>,
+}
+
 data Threads is Json { items: List<Thread> }
 
 const member_count = 10
@@ -75,6 +83,32 @@ fn read_crowded_feed(follower: web.Client, pest: web.Client) {
   }
 }
 
+// This fills a star on the crowded spot with rough reports of 10, 20, 30 and 40 days. Those of one
+// period miss each other's dips, and the rest are so many years apart that their timing is
+// ambiguous. So each is a thread, and may be the same signal as all those of the other periods.
+fn read_star_of_guesses(members: [web.Client]) {
+  star = add_star(members[0], "Guessed at", ra: 50)
+  for number in 0..member_count * posts_per_member {
+    multiple = number % 4 + 1
+    rhythm = Rhythm {
+      period: Days(10 * multiple),
+      period_uncertainty: Days(0.011) * multiple,
+      dip_time: Days(2_370_000 + 30_000 * multiple) + Days(0.01) * (number / 4),
+      dip_time_uncertainty: 0,
+    }
+
+    _ = members[number / posts_per_member].post_json<Saved>(
+      "/stars/{star}/reports",
+      json.encode(rhythm),
+    )
+  }
+
+  threads = members[0].get_json<Threads>("/stars/{star}/threads?limit=50").items
+  if threads.count(thread => thread.possibly_same_signal.size == 375) != 50 {
+    panic("a thread doesn't point to all those that it agrees with")
+  }
+}
+
 fn main() {
   url = settings.url("URL") else panic("URL isn't set")
   var server = start()
@@ -95,6 +129,7 @@ fn main() {
   }
 
   read_crowded_feed(members[0], sign_in(url, "/join", "pest"))
+  read_star_of_guesses(members)
 
   stop(server)
 }
