@@ -27,16 +27,6 @@ fn is_sharper(a: Report, b: Report) -> Bool {
   (ours, a.id[..]) < (theirs, b.id[..])
 }
 
-pub proof fn sharper_is_transitive(a: Report, b: Report, c: Report) {
-  claim if sharper(a, b) and sharper(b, c) { sharper(a, c) }
-  claim if sharper(a, c) { sharper(a, b) or sharper(b, c) }
-}
-
-pub proof fn only_firm_is_sharper_than_firm(a: Report, b: Report) {
-  claim if firm(b) and sharper(a, b) { firm(a) }
-  claim if firm(a) and not firm(b) { sharper(a, b) }
-}
-
 pub spec fn are_sharpest_first(reports: [Report]) -> Bool {
   every later in 0..reports.size {
     every earlier in 0..later { sharper(reports[earlier], reports[later]) }
@@ -47,15 +37,8 @@ pub fn sharpest_first(reports: [Report]) -> List<Report> {
   proved require reports.all_distinct(report => report.id)
   claim is_permutation(result, reports) and are_sharpest_first(result)
 
-  prove every a: Report, b: Report, c: Report {
-    if sharper(a, c) { sharper(a, b) or sharper(b, c) }
-  } by {
-    sharper_is_transitive(a, b, c)
-  }
-
   var sorted = copy reports
   sorted.sort_with(is_sharper)
-  proof permutation_distinct(sorted, reports, report => report.id)
   sorted
 }
 

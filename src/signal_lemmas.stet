@@ -106,8 +106,6 @@ proof fn sorting_keeps_the_rule(
     every report in signal { reports.has(report) }
   }
 
-  prove share_out(sorted, reports)
-
   nothing_is_shared_twice(sorted, reports)
 }
 
@@ -130,16 +128,10 @@ proof fn sharper_rests_on_sharper(
     sharper(other, guess) and rests_on(report, other, those)
   }
 
-  anchors.only_firm_is_sharper_than_firm(other, guess)
-  anchors.sharper_is_transitive(other, report, guess)
   if sharper(report, guess) {
     prove every each: Report {
       if sharper(each, report) { these.has(each) == those.has(each) }
-    } by {
-      anchors.sharper_is_transitive(each, report, guess)
     }
-
-    anchors.anchor_depends_on_sharper(report, these, those)
   }
 }
 

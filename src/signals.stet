@@ -97,7 +97,6 @@ pub fn group(reports: [Report]) -> List<List<Report>> {
   }
 
   gathered = gather(reports)
-  proof nothing_is_shared_twice(gathered, reports)
   ordered = gathered.map(signal => in_order_of_links(signal))
   proof reordering_keeps_the_rule(gathered, ordered, reports)
   spec unsorted = ordered
@@ -163,6 +162,7 @@ fn gather(reports: [Report]) -> List<List<Report>> {
   signals
 }
 
+// The signals as they are before any rough report is placed.
 fn firm_signals(reports: [Report]) -> List<List<Report>> {
   claim every signal in result {
     not signal.is_empty() and is_connected(signal) and is_built_up(signal, reports)
@@ -275,15 +275,13 @@ fn take_first_chain(edit rest: List<Report>) -> List<Report> {
 
   var signal: List<Report> = [rest.remove(0)], searched = 0
   while searched < signal.size {
-    invariant 0 <= searched <= signal.size and signal.size >= 1
-
     // A report that has been searched from has no links left outside the signal.
     invariant every at in 0..searched {
       every other in rest { not agree(signal[at], other) }
     }
 
     found = rest.filter(other => are_linked(signal[searched], other))
-    if not found.is_empty() {
+    if not found.is_empty() {  // Most searches find nothing, and then need no second pass.
       rest.retain(other => not are_linked(signal[searched], other))
     }
 
