@@ -1,14 +1,8 @@
 # Notes
 
 ## Open questions
-- **How small is a small ratio?** Both numbers are from 1 to 4.
-- **How near is a nearby star?** Within 150 arcseconds, which is about seven TESS pixels.
-- **Is an uncertainty a bound or a standard deviation?** It's taken as a hard bound, so uncertainties add up plainly. A member who wants three sigma posts three sigma.
-- **Should there be a moderator, or a limit on who joins?** There's neither, and only its author can withdraw a post. So one no-dip that claims an unbroken watch since 1858 rules out a star's periods, ten accounts can fill a star, and whoever adds a star first can keep it in the wrong place. Stars stay when their keeper leaves, so nothing limits their number, and each one at about a star's declination slows the reading of its threads a little.
-- **Is it enough for a thread to show the flags of its nearest 200 neighbors?** The rest take further requests. A reader who doesn't make those can miss a flag behind a crowd of nearer stars. The alternative is to refuse stars on a crowded spot, which would let a pest keep real ones out for good.
 - **Does a window include the dip's length?** No, since the spec's reports give none. A member can add half of it to the uncertainty of the dip's time.
-- **What does a follower follow?** A star, and so every signal on it, including those found later.
-- **Should stars that were already added twice be merged?** An older board may hold one name in two spellings, such as "BD-20 307" with a hyphen and with a minus sign. Both stay, each with its own threads, which flag each other as stray light. A search finds both. No further one can be added.
+- **Should a name be refused if it only looks like another?** It isn't, so long as it's plain ASCII. "Ian" and "lan" can both join, and so can "ann" on an older board that has "аnn" with a Cyrillic letter.
 
 ## Rules that must always hold
 1. My report is linked to another only when both period and timing agree within our stated uncertainties. If they do agree, on one star, we're linked.
@@ -23,8 +17,8 @@
 ## Other rules
 - Anyone may join. Every member sees every post and its author's name, but not what others follow.
 - A member's name takes up to 64 bytes, is unique apart from case, and can't be "." or "..". Members who joined with characters that are no longer allowed keep their names, and can log in and post.
-- A star's name takes up to 100 bytes, and is unique apart from case, spaces of any kind, invisible characters, the kind of dash or minus, and raised, wide or styled forms such as "¹". It needs a visible character. Letters of different scripts stay different, even if they look alike. Two catalog names for one star count as two nearby stars.
-- The member who adds a star is its keeper, and only they can correct its position. Once they've left, the next member to correct it becomes its keeper.
+- A star's name takes up to 100 bytes, and is unique apart from case, spaces of any kind, invisible characters, the kind of dash or minus, and raised, wide or styled forms such as "¹". It needs a visible character. Letters of different scripts stay different, even if they look alike. Two catalog names for one star count as two nearby stars. So do two spellings of one name that an older board holds, and a search finds both.
+- The member who adds a star is its keeper, and only they can correct its position. Once they've left, the next member to correct it becomes its keeper. Nothing limits the number of stars on the board.
 - A period is above 0 and at most 100,000 days, and its uncertainty is less than it. A dip's uncertainty is at most 100,000 days. Either may be 0.
 - A Julian date is from 2,400,000 to 2,500,000, so a shortened one such as BTJD is refused. A tenth decimal place is refused, and not rounded.
 - A dip's time may be in the future, as in a prediction. A watch can't end more than 15 minutes from now.
@@ -34,8 +28,9 @@
 - Only reported periods are ruled out. Such a report stays in its thread, keeps its links, and names the first no-dip posted that rules it out.
 - A watch that covers the reported dip itself rules the period out too, with `cycle` 0. Two watches are never added together.
 - A thread has only the no-dips that rule out one of its periods. The star's list has them all.
-- A thread has one flag for each nearby star on which a report agrees with one of its own, nearest first. It names the thread's first such report, and that star's oldest that agrees with it. Reports that are ruled out count too.
+- A thread has one flag for each star within 150 arcseconds on which a report agrees with one of its own, nearest first. It names the thread's first such report, and that star's oldest that agrees with it. Reports that are ruled out count too.
 - A thread's flags cover the nearest 200 stars that have reports, or fewer once those have 2,000 reports between them. `next_neighbor` then leads to the rest, and counts only stars that have reports. If those change between requests, one may be missed or repeated in that pass.
+- `possibly_same_signal` counts every link, even one with ambiguous timing or to a report that's ruled out.
 - The feed begins with the star that has the latest post, and gives each star's threads oldest first. A new flag doesn't move a star up. A star whose posts change while the feed is being paged through may be missed or repeated in that pass.
 - A post can't be edited, only withdrawn. A member who leaves takes their posts and follows with them, and their stars stay. Leaving needs the password once a session is ten minutes old.
 - A star has at most 500 reports. A member has at most 50 on one star, and 2,000 in all. No-dips have the same limits, counted apart. A member keeps at most 2,000 stars and follows at most 2,000. A request past a limit gets 409.

@@ -2,6 +2,8 @@
 
 An HTTP board that links planet hunters' posts when their reported dips in starlight share a rhythm, even at half or double the period.
 
+The board trusts what members post. It has no moderator and no limit on joining, and only its author can withdraw a post.
+
 ## Running it
 
     stet build
@@ -47,6 +49,8 @@ All but `/join`, `/login` and `/healthz` need a member's token.
 
 Periods and uncertainties are in days, and times are full barycentric Julian dates. A number has at most nine decimal places. A list has `items` and `next`. Pass that as `?from=` for the following page, and `?limit=` for up to 50 items in place of 20.
 
+**Post three sigma as an uncertainty.** Each is taken as a hard bound, so one sigma misses many true links.
+
 On a crowded part of the sky, a thread's flags cover only the nearest stars, and it has a `next_neighbor`. Pass that as `GET /threads/:id?from_neighbor=` for the same thread with the flags of the following ones.
 
 ## How reports are compared
@@ -76,7 +80,10 @@ The rule has a limit: two planets near a whole-number ratio can still share a th
 
 **Threads**
 - Each of a star's stored reports is in exactly one of its threads, as it was posted, and its id leads there. No other star's report is in one.
-- Two firm reports on a star that agree are in one thread. Every report but a thread's first shows its link to the first one above it that agrees, with its own period first.
+- Two firm reports on a star that agree are in one thread, and a rough report is in that of the sharper report that the rule above picks. Nothing else puts two reports in one thread.
+- Posting or withdrawing a rough report never changes which sharper reports share a thread.
+- A thread points to exactly the other threads of its star in which a report agrees with one of its own, and they point back. The entries are in the order given above, and each names that pair of reports and their link.
+- Every report but a thread's first shows its link to the first one above it that agrees, with its own period first.
 - A thread's id is that of its earliest report, and a star's threads are in the order of those.
 
 **Stray light**
@@ -96,7 +103,8 @@ src/board.tests draws small boards, with withdrawals, members who leave and powe
 - Which threads the feed has, and their order. That no other route gives away what a member follows.
 - Distances on the sky, and that near stars are near in declination. The distance that a flag shows.
 - The choices that NOTES.md makes among true answers: the order of a thread's later reports, a tie between a ratio and its inverse, and the pair that a flag names. That the window shown is the first one covered.
-- Which spellings count as one star's name.
+- Which spellings count as one star's name, and which names a new member may have.
+- That an older board opens, with its members' names and its long watches. test/old_board.stet runs the server on one.
 - That accepted posts survive crashes and power failures, and accepted reports disk faults too.
 
 Quotas, the ranges of numbers and that a watch is over are checked at run time. NOTES.md lists them.
