@@ -3,7 +3,7 @@ import json { Json }
 import random { Rng }
 import server/scenarios { Reply, TestClient, power_loss, start, wait }
 import ./model { Board, Content, Follow, NoDip, Post, Report, Star, Thread }
-import ./rhythm { Days, Uncertainty }
+import ./rhythm { Days, Period, Uncertainty }
 import ./samples { on_day, rhythm_of }
 import ./scenes { add_star, post_report, sign_up, with_server }
 import ./sky { Position }
@@ -14,6 +14,7 @@ with scenarios
 // There are few of each value, so that reports often agree, and often only just.
 const periods: [Int] = [2, 3, 4, 5, 6, 7, 8, 9, 12, 16, 24]
 const uncertainties: [Days] = [0, 0, 0, 0, 0.004, 0.004, 0.25, 0.25, 0.25, 1]
+const durations: [Period?] = [none, none, none, 0.000_000_001, 0.25, 1]
 const watch_lengths: [Days] = [0.25, 0.5, 1, 2, 6]
 
 // From the first, the others are across the zero of right ascension, just near enough, just too
@@ -71,7 +72,7 @@ fn Scene.take_step(edit self) {
 fn Scene.report(edit self, member: TestClient, star: Str) {
   period = (Days(pick(edit @rng, periods)), Uncertainty(pick(edit @rng, uncertainties)))
   dip = (Days(@rng.below(13)), Uncertainty(pick(edit @rng, uncertainties)))
-  rhythm = rhythm_of(period, dip)
+  rhythm = rhythm_of(period, dip, duration: pick(edit @rng, durations))
   reply = post_report(member, star, rhythm)
   @record(member, star, :report(rhythm), reply)
 

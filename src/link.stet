@@ -1,6 +1,6 @@
 // Links between rhythms, at the simplest ratio at which they agree.
 import ./agreement { Beat, Ratio, Term, beats_apart, can_be_apart, explains, fits_period }
-import ./rhythm { Rhythm }
+import ./rhythm { Days, Rhythm }
 
 // The timing is ambiguous if the dips are too far apart, or too vague, to count the beats between
 // them. It then agrees, but is weak evidence.
@@ -79,7 +79,12 @@ pub fn between(a: Rhythm, b: Rhythm) -> Link? {
 
   // Vague rhythms may agree at both 2:3 and 3:2. Always searching from the lesser one means that
   // both sides get the same answer.
-  if a <= b { simplest(a, b) } else { simplest(b, a)?.reversed() }
+  if rank(a) <= rank(b) { simplest(a, b) } else { simplest(b, a)?.reversed() }
+}
+
+// This leaves out the duration, which has no say in a link.
+fn rank(rhythm: Rhythm) -> (Days, Days, Days, Days) {
+  (rhythm.period, rhythm.period_uncertainty, rhythm.dip_time, rhythm.dip_time_uncertainty)
 }
 
 // Every ratio in lowest terms, simplest first.
@@ -101,7 +106,7 @@ fn simplest(a: Rhythm, b: Rhythm) -> Link? {
   claim if result is some(link) { link.is_true_of(a, b) }
   claim if result is none { never_agree(a, b) }
   claim if result is some(link) { periods_allow(a, b, link.ratio) }
-  claim if a == b { result?.ratio == Ratio { first: 1, second: 1 } }
+  claim if rank(a) == rank(b) { result?.ratio == Ratio { first: 1, second: 1 } }
 
   for (first, second) in ratios {
     ratio = Ratio { first, second }

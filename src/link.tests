@@ -59,3 +59,8 @@ test "exact rhythms are linked just if their dips meet, at a small ratio" {
 test "any two rhythms can be compared" (a: Rhythm, b: Rhythm) {
   expect between(b, a) == between(a, b)?.reversed()
 }
+
+test "a dip's length doesn't make up for the wrong time" {
+  long = rhythm_of((10, 0.001), (0.5, 0.01), duration: 5)
+  expect between(Rhythm { ..ten_days, duration: 5 }, long) is none
+}

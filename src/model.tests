@@ -209,9 +209,11 @@ fn Board.flags(self, star: Star, signal: [Report]) -> List<Flag> {
 }
 
 fn ruling(no_dip: NoDip, rhythm: Rhythm) -> RuledOut? {
+  length = rhythm.duration?.units else 0
+  half_dip = Days.units(length - length / 2)
   for cycle in -max_count..=max_count {
     due = rhythm.dip_time + rhythm.period * cycle
-    margin = rhythm.dip_time_uncertainty + rhythm.period_uncertainty * cycle.abs()
+    margin = rhythm.dip_time_uncertainty + rhythm.period_uncertainty * cycle.abs() + half_dip
     window = Window { cycle, start: due - margin, end: due + margin }
     if no_dip.watch.start <= window.start and window.end <= no_dip.watch.end {
       return RuledOut { by: no_dip.id, window }
@@ -230,7 +232,7 @@ fn link(ours: Report, theirs: Report) -> Link? {
     for smaller in 1..=larger {
       if larger.gcd(smaller) > 1 { continue }
       both_ways = [(smaller, larger), (larger, smaller)]
-      for (m, n) in if ours.rhythm <= theirs.rhythm {
+      for (m, n) in if is_lesser(ours.rhythm, theirs.rhythm) {
         both_ways[..]
       } else {
         both_ways.reversed()
@@ -244,6 +246,11 @@ fn link(ours: Report, theirs: Report) -> Link? {
   }
 
   none
+}
+
+fn is_lesser(a: Rhythm, b: Rhythm) -> Bool {
+  (a.period, a.period_uncertainty, a.dip_time, a.dip_time_uncertainty)
+    <= (b.period, b.period_uncertainty, b.dip_time, b.dip_time_uncertainty)
 }
 
 // A whole number of beats that has to last from `least` to `most`.

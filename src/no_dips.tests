@@ -1,5 +1,6 @@
 import server/scenarios
-import ./scenes { add_no_dip, add_report, add_star, sign_up, with_server }
+import ./samples { rhythm_of }
+import ./scenes { add_no_dip, add_report, add_star, post_report, sign_up, with_server }
 
 with scenarios
 
@@ -76,5 +77,23 @@ test "a watch of more than 200 days is refused, and rules nothing out" {
     expect ann.get(path).int_at("items.size") == 0
     expect not ann.get("/threads/{report}").contains("ruled_out")
     expect ann.post(path, `{"start":2460000,"end":2460200}`).status() == 201
+  })
+}
+
+test "a watch has to cover the whole length of a dip" {
+  with_server(() => {
+    ann = sign_up("ann")
+    star = add_star(ann, "Vega")
+    report = post_report(ann, star, rhythm_of((5, 0.00001), (0, 0.001), duration: 0.125))
+    path = "/threads/{report.text_at("id")}"
+    _ = add_no_dip(ann, star, 49.998, 50.002)
+    _ = add_no_dip(ann, star, 49.936400001, 50.0636)
+    _ = add_no_dip(ann, star, 49.9364, 50.063599999)
+    expect not ann.get(path).contains("ruled_out")
+
+    whole = add_no_dip(ann, star, 49.9364, 50.0636)
+    expect ann.get(path).text_at("reports.0.ruled_out.by") == whole
+    expect ann.get(path).json_at("reports.0.ruled_out.window")
+      == `{"cycle":10,"start":2460049.936400000,"end":2460050.063600000}`
   })
 }

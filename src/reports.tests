@@ -57,3 +57,18 @@ test "a report with an impossible number, or an unknown star, is refused" {
     }
   })
 }
+
+test "a duration is above 0 and at most half the period, and is shown only if it's given" {
+  with_server(() => {
+    ann = sign_up("ann")
+    path = "/stars/{add_star(ann, "Vega")}/reports"
+    plain = `{"period":5,"period_uncertainty":0,"dip_time":2460000,"dip_time_uncertainty":0}`
+    for wrong in ["0", "-1", "2.500000001", "0.0000000001"] {
+      expect ann.post(path, plain.replace("}", ",\"duration\":{wrong}}")).status() == 400
+    }
+
+    longest = ann.post(path, plain.replace("}", `,"duration":2.5}`))
+    expect longest.status() == 201 and longest.json_at("rhythm.duration") == "2.500000000"
+    expect not ann.post(path, plain).json_at("rhythm").contains("duration")
+  })
+}

@@ -9,15 +9,18 @@ pub type JulianDate = Days where 2_400_000 <= it <= 2_500_000
 pub type Period = Days where 0 < it <= 100_000
 pub type Uncertainty = Days where 0 <= it <= 100_000
 
-// Each uncertainty is a hard bound, on both sides of its value.
+// Each uncertainty is a hard bound, on both sides of its value. `dip_time` is the dip's middle.
 pub data Rhythm {
   period: Period,
   period_uncertainty: Uncertainty,
   dip_time: JulianDate,
   dip_time_uncertainty: Uncertainty,
-} where period_uncertainty < period, "period_uncertainty must be less than period"
+  duration: Period? = none,
+}
+  where period_uncertainty < period, "period_uncertainty must be less than period",
+    (duration else 0) * 2 <= period, "duration must be at most half of period"
 
-pub Rhythm is Json, Ordered
+pub Rhythm is Json
 
 pub fn Rhythm.shortest_period(self) -> Days { @period - @period_uncertainty }
 pub fn Rhythm.longest_period(self) -> Days { @period + @period_uncertainty }

@@ -7,12 +7,17 @@ import ./sky { Position }
 pub fn on_day(day: Days) -> JulianDate { day + 2_460_000 }
 
 // The period and the day of a dip, each with its uncertainty.
-pub fn rhythm_of(period: (Period, Uncertainty), dip: (Days, Uncertainty)) -> Rhythm {
+pub fn rhythm_of(
+  period: (Period, Uncertainty),
+  dip: (Days, Uncertainty),
+  duration: Period? = none,
+) -> Rhythm {
   Rhythm {
     period: period.0,
     period_uncertainty: period.1,
     dip_time: on_day(dip.0),
     dip_time_uncertainty: dip.1,
+    duration,
   }
 }
 

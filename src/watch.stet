@@ -27,7 +27,8 @@ spec fn predicted(rhythm: Rhythm, cycle: Int) -> Int {
 }
 
 spec fn margin(rhythm: Rhythm, cycle: Int) -> Int {
-  rhythm.dip_time_uncertainty.units + cycle.abs() * rhythm.period_uncertainty.units
+  half_dip = if rhythm.duration is some(length) { (length.units + 1) / 2 } else { 0 }
+  rhythm.dip_time_uncertainty.units + cycle.abs() * rhythm.period_uncertainty.units + half_dip
 }
 
 spec fn Watch.covers(self, rhythm: Rhythm, cycle: Int) -> Bool {
@@ -53,8 +54,8 @@ pub fn Watch.covered_window(self, rhythm: Rhythm) -> Window? {
   // Going forward from the reported dip, the shortest period gives a window's start and the longest
   // its end. Going back, it's the other way around.
   (shortest, longest) = (rhythm.shortest_period().units, rhythm.longest_period().units)
-  to_start = (@start - rhythm.dip_time + rhythm.dip_time_uncertainty).units
-  to_end = (@end - rhythm.dip_time - rhythm.dip_time_uncertainty).units
+  to_start = (@start - rhythm.dip_time + least_margin(rhythm)).units
+  to_end = (@end - rhythm.dip_time - least_margin(rhythm)).units
   first_to_start_inside = to_start.ceil_div(if to_start > 0 { shortest } else { longest })
   last_to_end_inside = to_end.floor_div(if to_end > 0 { longest } else { shortest })
   if first_to_start_inside > last_to_end_inside { return none }
@@ -62,9 +63,14 @@ pub fn Watch.covered_window(self, rhythm: Rhythm) -> Window? {
   Window(rhythm, first_to_start_inside)
 }
 
+// How far the window of cycle 0 reaches on each side.
+fn least_margin(rhythm: Rhythm) -> Days {
+  rhythm.dip_time_uncertainty + (rhythm.duration?.div(2, :up) else 0)
+}
+
 fn Window.new(rhythm: Rhythm, cycle: Int) -> Window {
   middle = rhythm.dip_time + rhythm.period * cycle
-  half_width = rhythm.dip_time_uncertainty + rhythm.period_uncertainty * cycle.abs()
+  half_width = least_margin(rhythm) + rhythm.period_uncertainty * cycle.abs()
   Window { cycle, start: middle - half_width, end: middle + half_width }
 }
 

@@ -43,3 +43,9 @@ test "a watch is over from 15 minutes before its end" {
   expect not Watch { start: 2_400_000, end: 2_500_000 }.is_over(noon)
   expect Watch { start: 2_400_000, end: 2_400_001 }.is_over(noon)
 }
+
+test "a window grows on each side by half the duration, rounded up" {
+  brief = Rhythm { ..ten_days, duration: each(0.000_000_003, 0.000_000_004) }
+  expect Watch { start: on_day(25), end: on_day(35) }.covered_window(brief)
+    == Window { cycle: 3, start: on_day(29.869_999_998), end: on_day(30.130_000_002) }
+}
