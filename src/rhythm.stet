@@ -24,3 +24,24 @@ pub Rhythm is Json
 
 pub fn Rhythm.shortest_period(self) -> Days { @period - @period_uncertainty }
 pub fn Rhythm.longest_period(self) -> Days { @period + @period_uncertainty }
+
+// A rhythm that windows are worked out from. It has a report's form but not its limits, since what
+// several reports say together can break them, as with a duration of over half the period.
+pub data Prediction {
+  period: Days,
+  period_uncertainty: Days,
+  dip_time: Days,
+  dip_time_uncertainty: Days,
+  duration: Period? = none,
+} where 0 <= period_uncertainty < period and dip_time_uncertainty >= 0
+
+pub Prediction is Json
+
+pub fn Rhythm.prediction(self) -> Prediction {
+  claim result.period == @period and result.period_uncertainty == @period_uncertainty
+  claim result.dip_time == @dip_time and result.dip_time_uncertainty == @dip_time_uncertainty
+  claim result.duration == @duration
+
+  Rhythm { period, period_uncertainty, dip_time, dip_time_uncertainty, duration } = self
+  Prediction { period, period_uncertainty, dip_time, dip_time_uncertainty, duration }
+}

@@ -8,7 +8,7 @@ import ./no_dips { NoDip, NoDipView }
 import ./pages { Page }
 import ./posts
 import ./reports { LinkView }
-import ./rhythm { Rhythm }
+import ./rhythm { Prediction, Rhythm }
 import ./same_signal { Pointer }
 import ./signals { Report }
 import ./stars { StarView }
@@ -91,7 +91,7 @@ spec fn ThreadReport.shows(self, report: Report, above: [Report], watches: [NoDi
     and @posted_at == report.posted_at
     and @rhythm == report.content
     and is_first_link(@link, report, above)
-    and is_first_ruling(@ruled_out, report, watches)
+    and is_first_ruling(@ruled_out, report.content.prediction(), watches)
 }
 
 spec fn is_first_link(shown: LinkView?, report: Report, above: [Report]) -> Bool {
@@ -105,19 +105,19 @@ spec fn is_first_link(shown: LinkView?, report: Report, above: [Report]) -> Bool
   }
 }
 
-spec fn is_first_ruling(shown: RuledOut?, report: Report, watches: [NoDip]) -> Bool {
+spec fn is_first_ruling(shown: RuledOut?, rhythm: Prediction, watches: [NoDip]) -> Bool {
   match shown {
-    none => every no_dip in watches { not no_dip.content.rules_out(report.content) }
+    none => every no_dip in watches { not no_dip.content.rules_out(rhythm) }
     some(ruled_out) => any at in 0..watches.size {
       ruled_out.by == watches[at].id
-        and watches[at].content.covers_window(report.content, ruled_out.window)
-        and every earlier in 0..at { not watches[earlier].content.rules_out(report.content) }
+        and watches[at].content.covers_window(rhythm, ruled_out.window)
+        and every earlier in 0..at { not watches[earlier].content.rules_out(rhythm) }
     }
   }
 }
 
 spec fn is_decisive(no_dip: NoDip, signal: [Report]) -> Bool {
-  any report in signal { no_dip.content.rules_out(report.content) }
+  any report in signal { no_dip.content.rules_out(report.content.prediction()) }
 }
 
 // The thread has just the no-dips that rule out one of its periods, as they were posted, in order.
@@ -269,28 +269,28 @@ fn Evidence.report(self, report: Report, above: [Report]) -> ThreadReport {
     posted_at: report.posted_at,
     rhythm: report.content,
     link: first_link(report, above),
-    ruled_out: first_ruling(@no_dips, report),
+    ruled_out: first_ruling(@no_dips, report.content.prediction()),
   }
 }
 
-fn ruling(no_dip: NoDip, report: Report) -> RuledOut? {
-  claim (result is not none) == no_dip.content.rules_out(report.content)
+fn ruling(no_dip: NoDip, rhythm: Prediction) -> RuledOut? {
+  claim (result is not none) == no_dip.content.rules_out(rhythm)
 
-  window = try no_dip.content.covered_window(report.content)
+  window = try no_dip.content.covered_window(rhythm)
   RuledOut { by: no_dip.id, window }
 }
 
 fn rules_out_any(no_dip: NoDip, signal: [Report]) -> Bool {
   claim result == is_decisive(no_dip, signal)
 
-  signal.any(report => ruling(no_dip, report) is not none)
+  signal.any(report => ruling(no_dip, report.content.prediction()) is not none)
 }
 
-fn first_ruling(watches: [NoDip], report: Report) -> RuledOut? {
-  claim is_first_ruling(result, report, watches)
+fn first_ruling(watches: [NoDip], rhythm: Prediction) -> RuledOut? {
+  claim is_first_ruling(result, rhythm, watches)
 
   for no_dip in watches {
-    if ruling(no_dip, report) is some(found) { return found }
+    if ruling(no_dip, rhythm) is some(found) { return found }
   }
 
   none

@@ -1,6 +1,6 @@
 // What a watch that saw no dip says about a rhythm.
 import json { Json }
-import ./rhythm { Days, JulianDate, Rhythm }
+import ./rhythm { Days, JulianDate, Prediction, Rhythm }
 
 // The star was observed without a break, from `start` through `end`.
 pub data Watch { start: JulianDate, end: JulianDate } where start < end, "start must be before end"
@@ -22,53 +22,66 @@ pub fn Watch.is_over(self, now: Moment) -> Bool {
 // When a dip is due, `cycle` periods after the reported one. Earlier dips have negative cycles.
 pub data Window { cycle: Int, start: Days, end: Days }
 
-spec fn predicted(rhythm: Rhythm, cycle: Int) -> Int {
+spec fn predicted(rhythm: Prediction, cycle: Int) -> Int {
   rhythm.dip_time.units + cycle * rhythm.period.units
 }
 
-spec fn margin(rhythm: Rhythm, cycle: Int) -> Int {
+spec fn margin(rhythm: Prediction, cycle: Int) -> Int {
   half_dip = if rhythm.duration is some(length) { (length.units + 1) / 2 } else { 0 }
   rhythm.dip_time_uncertainty.units + cycle.abs() * rhythm.period_uncertainty.units + half_dip
 }
 
-spec fn Watch.covers(self, rhythm: Rhythm, cycle: Int) -> Bool {
+spec fn Watch.covers(self, rhythm: Prediction, cycle: Int) -> Bool {
   @start.units <= predicted(rhythm, cycle) - margin(rhythm, cycle)
     and predicted(rhythm, cycle) + margin(rhythm, cycle) <= @end.units
 }
 
-pub spec fn Watch.rules_out(self, rhythm: Rhythm) -> Bool {
+pub spec fn Watch.rules_out(self, rhythm: Prediction) -> Bool {
   any cycle: Int { @covers(rhythm, cycle) }
 }
 
-pub spec fn Watch.covers_window(self, rhythm: Rhythm, window: Window) -> Bool {
+pub spec fn Watch.covers_window(self, rhythm: Prediction, window: Window) -> Bool {
   @covers(rhythm, window.cycle)
     and window.start.units == predicted(rhythm, window.cycle) - margin(rhythm, window.cycle)
     and window.end.units == predicted(rhythm, window.cycle) + margin(rhythm, window.cycle)
 }
 
 // Returns the first window that the watch covered whole, and that so rules out the rhythm's period.
-pub fn Watch.covered_window(self, rhythm: Rhythm) -> Window? {
+pub fn Watch.covered_window(self, rhythm: Prediction) -> Window? {
   claim if result is some(window) { @covers_window(rhythm, window) }
   claim if result is none { not @rules_out(rhythm) }
 
+  (first, last) = @covered_cycles(rhythm)
+  if first > last { return none }
+  Window(rhythm, first)
+}
+
+// Returns the first windows that a watch like this would cover whole, up to `limit` of them.
+pub fn Watch.covered_windows(self, rhythm: Prediction, limit: Size) -> List<Window> {
+  (first, last) = @covered_cycles(rhythm)
+  List.filled_by((last - first + 1).clamp(0, limit), at => Window(rhythm, first + at))
+}
+
+// Returns the first cycle whose window starts inside the watch, and the last whose window ends
+// there.
+fn Watch.covered_cycles(self, rhythm: Prediction) -> (Int, Int) {
   // Going forward from the reported dip, the shortest period gives a window's start and the longest
   // its end. Going back, it's the other way around.
-  (shortest, longest) = (rhythm.shortest_period().units, rhythm.longest_period().units)
+  shortest = (rhythm.period - rhythm.period_uncertainty).units
+  longest = (rhythm.period + rhythm.period_uncertainty).units
   to_start = (@start - rhythm.dip_time + least_margin(rhythm)).units
   to_end = (@end - rhythm.dip_time - least_margin(rhythm)).units
-  first_to_start_inside = to_start.ceil_div(if to_start > 0 { shortest } else { longest })
-  last_to_end_inside = to_end.floor_div(if to_end > 0 { longest } else { shortest })
-  if first_to_start_inside > last_to_end_inside { return none }
-
-  Window(rhythm, first_to_start_inside)
+  first = to_start.ceil_div(if to_start > 0 { shortest } else { longest })
+  last = to_end.floor_div(if to_end > 0 { longest } else { shortest })
+  (first, last)
 }
 
 // How far the window of cycle 0 reaches on each side.
-fn least_margin(rhythm: Rhythm) -> Days {
+fn least_margin(rhythm: Prediction) -> Days {
   rhythm.dip_time_uncertainty + (rhythm.duration?.div(2, :up) else 0)
 }
 
-fn Window.new(rhythm: Rhythm, cycle: Int) -> Window {
+fn Window.new(rhythm: Prediction, cycle: Int) -> Window {
   middle = rhythm.dip_time + rhythm.period * cycle
   half_width = least_margin(rhythm) + rhythm.period_uncertainty * cycle.abs()
   Window { cycle, start: middle - half_width, end: middle + half_width }
@@ -84,7 +97,7 @@ pub proof fn a_real_planet_would_have_dipped(
 ) {
   require (true_period - rhythm.period.units).abs() <= rhythm.period_uncertainty.units
   require (true_dip_time - rhythm.dip_time.units).abs() <= rhythm.dip_time_uncertainty.units
-  claim if watch.covered_window(rhythm) is some(window) {
+  claim if watch.covered_window(rhythm.prediction()) is some(window) {
     watch.start.units <= true_dip_time + window.cycle * true_period <= watch.end.units
   }
 }

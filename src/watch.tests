@@ -1,6 +1,6 @@
 import ./samples { on_day, rhythm_of }
 
-const ten_days = rhythm_of((10, 0.01), (0, 0.1))
+const ten_days = rhythm_of((10, 0.01), (0, 0.1)).prediction()
 
 fn covered_cycle(start: Days, end: Days) -> Int? {
   Watch { start: on_day(start), end: on_day(end) }.covered_window(ten_days)?.cycle
@@ -31,7 +31,7 @@ test "the first of several windows is given, even that of the reported dip" {
 }
 
 test "any watch can be set against any rhythm" (watch: Watch, reported: Rhythm) {
-  if watch.covered_window(reported) is some(window) {
+  if watch.covered_window(reported.prediction()) is some(window) {
     expect watch.start <= window.start <= window.end <= watch.end
   }
 }
@@ -45,7 +45,19 @@ test "a watch is over from 15 minutes before its end" {
 }
 
 test "a window grows on each side by half the duration, rounded up" {
-  brief = Rhythm { ..ten_days, duration: each(0.000_000_003, 0.000_000_004) }
+  brief = Prediction { ..ten_days, duration: each(0.000_000_003, 0.000_000_004) }
   expect Watch { start: on_day(25), end: on_day(35) }.covered_window(brief)
     == Window { cycle: 3, start: on_day(29.869_999_998), end: on_day(30.130_000_002) }
+}
+
+fn covered_cycles(start: Days, end: Days, limit: Size) -> List<Int> {
+  watch = Watch { start: on_day(start), end: on_day(end) }
+  watch.covered_windows(ten_days, limit).map(window => window.cycle)
+}
+
+test "the windows that are listed are the first that lie wholly inside" {
+  expect covered_cycles(-10.11, 20.12, limit: 20) == [-1, 0, 1, 2]
+  expect covered_cycles(-10.109999999, 20.119999999, limit: 20) == [0, 1]
+  expect covered_cycles(-10.11, 20.12, limit: 3) == [-1, 0, 1]
+  expect covered_cycles(10, 10.001, limit: 20).is_empty()
 }
