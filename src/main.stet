@@ -10,6 +10,7 @@ import server/http
 import server/members
 import server/saved_state
 import ./accounts
+import ./ephemerides
 import ./follows
 import ./no_dips
 import ./reports
@@ -23,6 +24,7 @@ fn add_routes(edit router: http.Router<Text>) {
   reports.add_routes(edit router)
   no_dips.add_routes(edit router)
   threads.add_routes(edit router)
+  ephemerides.add_routes(edit router)
   follows.add_routes(edit router)
   router.health("/healthz", () => true)
 }

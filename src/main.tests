@@ -4,7 +4,7 @@ import server/access_test { Customer }
 import server/request_search
 import server/scenarios { Reply, TestClient, anonymous, as_user, day, wait }
 import ./samples { rhythm_of }
-import ./scenes { add_no_dip, add_report, add_star, post_report, sign_up, with_server }
+import ./scenes { add_no_dip, add_report, add_star, dates, post_report, sign_up, with_server }
 
 fn log_in(name: Str) -> TestClient {
   as_user(name)
@@ -15,9 +15,10 @@ fn log_in(name: Str) -> TestClient {
 fn set_up_member(name: Str) -> Customer {
   (member, spare) = (sign_up(name), log_in(name))
   star = add_star(member, "Star of {name}")
-  _ = add_report(member, star, period: 10, day: 0)
+  report = add_report(member, star, period: 10, day: 0)
   _ = add_no_dip(member, star, 9, 11)
   _ = member.put("/follows/{star}", "")
+  _ = member.get("/threads/{report}/ephemerides?{dates(0, 100)}")
   Customer { people: [member], leavers: [(spare, spare.new_request("POST", "/logout", ""))] }
 }
 
@@ -34,6 +35,8 @@ test "each route keeps members apart, except for what the board shares" with sce
     :shared_reply("GET /stars/:id/threads"),
     :shared_input("GET /threads/:id", "id"),
     :shared_reply("GET /threads/:id"),
+    :shared_input("GET /threads/:id/ephemerides", "id"),
+    :shared_reply("GET /threads/:id/ephemerides"),
     :shared_input("PUT /follows/:id", "id"),
     :shared_reply("GET /feed"),
   ])

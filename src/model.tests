@@ -1,7 +1,7 @@
 // A slow, plain board, written from the rules in README.md and NOTES.md. It calls none of the
 // server's code, and searches where the server divides. board.tests compares the two.
 import json { Json }
-import ./rhythm { Days, Rhythm }
+import ./rhythm { Days, Prediction, Rhythm }
 import ./samples { arcseconds_by_chord }
 import ./sky { Position }
 import ./watch { Watch }
@@ -40,6 +40,16 @@ pub data Thread is Json {
   no_dips: List<NoDip>,
   possibly_same_signal: List<Pointer>,
   possible_stray_light: List<Flag>,
+}
+
+pub data Ephemeris is Json {
+  id: Text,
+  star: Star,
+  thread: Text,
+  reports: List<Text>,
+  rhythm: Prediction,
+  ruled_out: RuledOut?,
+  windows: List<Window>,
 }
 
 pub type Content = report(Rhythm) | no_dip(Watch)

@@ -32,3 +32,22 @@ fn direction(position: Position) -> (F64, F64, F64) {
   (ra, dec) = (F64(position.ra.units) * pi / 180e9, F64(position.dec.units) * pi / 180e9)
   (dec.cos() * ra.cos(), dec.cos() * ra.sin(), dec.sin())
 }
+
+// Two reports of ten days that are a hundred periods apart, and one at double the period.
+pub const two_periods: [Rhythm] = [
+  rhythm_of((10, 0.002), (0, 0.01)),
+  rhythm_of((10, 0.003), (1000.05, 0.01), duration: 0.1),
+  rhythm_of((20, 0.005), (0, 0.01)),
+]
+
+pub const bad_dates: [Str] = [
+  "start=2461410",
+  "end=2461410",
+  "start=2461410&end=2461410",
+  "start=2461411&end=2461410",
+  "start=4410&end=4411",
+  "start=2461410&end=2500001",
+  "start=2461410.0000000001&end=2461411",
+  "start=tonight&end=2461411",
+  "start=&end=",
+]

@@ -1,7 +1,8 @@
 // Steps for the tests that run the real server on a simulated network, disk and clock.
-import json
+import json { Json }
 import server/scenarios { Reply, TestClient, anonymous, as_user }
 import ./main
+import ./model { Ephemeris, Window }
 import ./rhythm { Days, Period, Rhythm }
 import ./samples { on_day, rhythm_of }
 import ./sky { Declination, Position, RightAscension }
@@ -46,4 +47,22 @@ pub fn add_report(client: TestClient, star: Str, period: Period, day: Days) -> T
 pub fn add_no_dip(client: TestClient, star: Str, start: Days, end: Days) -> Text {
   watched = Watch { start: on_day(start), end: on_day(end) }
   client.post("/stars/{star}/no-dips", json.encode(watched)).text_at("id")
+}
+
+// Posts the reports in order, and returns their ids.
+pub fn add_reports(client: TestClient, star: Str, rhythms: [Rhythm]) -> List<Text> {
+  rhythms.map(rhythm => post_report(client, star, rhythm).text_at("id"))
+}
+
+pub fn dates(start: Days, end: Days) -> Text { "start={on_day(start)}&end={on_day(end)}" }
+
+pub fn window(cycle: Int, start: Days, end: Days) -> Window {
+  Window { cycle, start: on_day(start), end: on_day(end) }
+}
+
+data Ephemerides is Json { items: List<Ephemeris> }
+
+// Returns the first page.
+pub fn get_ephemerides(client: TestClient, path: Str) -> List<Ephemeris> {
+  json.decode<Ephemerides>(client.get(path).body).items
 }

@@ -194,7 +194,7 @@ pub fn on_star(state: State, star: Str, after: Str, limit: Size) -> List<Thread>
   wanted.first_items(limit).map(signal => evidence.thread(signal))
 }
 
-fn signals_on(state: State, star: Str) -> List<List<Report>> {
+pub fn signals_on(state: State, star: Str) -> List<List<Report>> {
   claim any reports: List<Report> {
     posts.are_all_on_star(reports, state.reports, star) and signals.are_signals_of(result, reports)
   }
@@ -286,7 +286,7 @@ fn rules_out_any(no_dip: NoDip, signal: [Report]) -> Bool {
   signal.any(report => ruling(no_dip, report.content.prediction()) is not none)
 }
 
-fn first_ruling(watches: [NoDip], rhythm: Prediction) -> RuledOut? {
+pub fn first_ruling(watches: [NoDip], rhythm: Prediction) -> RuledOut? {
   claim is_first_ruling(result, rhythm, watches)
 
   for no_dip in watches {
