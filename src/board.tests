@@ -2,10 +2,10 @@
 import json { Json }
 import random { Rng }
 import server/scenarios { Reply, TestClient, power_loss, start, wait }
-import ./model { Board, Content, Follow, NoDip, Post, Report, Star, Thread }
+import ./model { Board, Content, Ephemeris, Follow, NoDip, Post, Report, Star, Thread }
 import ./rhythm { Days, Period, Uncertainty }
 import ./samples { on_day, rhythm_of }
-import ./scenes { add_star, post_report, sign_up, with_server }
+import ./scenes { add_star, dates, post_report, sign_up, with_server }
 import ./sky { Position }
 import ./watch { Watch }
 
@@ -135,10 +135,15 @@ fn read<T: Json + Owned>(reply: Reply) -> T { json.decode_strict<T>(reply.body) 
 data Page<T> { items: List<T>, next: Text? }
 Page<T: Json> is Json
 
-fn read_pages<T: Json + Copy + Owned>(client: TestClient, path: Str, limit: Int) -> List<T> {
+fn read_pages<T: Json + Copy + Owned>(
+  client: TestClient,
+  path: Str,
+  limit: Int,
+  query: Str = "",
+) -> List<T> {
   var items = List<T>(), from = ""
   loop {
-    page = read<Page<T>>(client.get("{path}?limit={limit}&from={from}"))
+    page = read<Page<T>>(client.get("{path}?limit={limit}&from={from}&{query}"))
     expect page.items.size <= limit
     items.extend(page.items)
     from = page.next else return items
@@ -148,6 +153,10 @@ fn read_pages<T: Json + Copy + Owned>(client: TestClient, path: Str, limit: Int)
 
 fn Scene.compare(edit self) {
   (reader, limit) = (pick(edit @rng, @members), pick(edit @rng, [1, 2, 3, 50]))
+  day = Days(0.25) * (@rng.below(160) - 60)
+  length = Days(pick(edit @rng, [1, 6, 60]))
+  (span, query) =
+    (Watch { start: on_day(day), end: on_day(day + length) }, dates(day, day + length))
   for member in @members {
     expect read_pages<Star>(member, "/follows", limit) == @board.followed_by(member.name)
     expect read_pages<Thread>(member, "/feed", limit) == @board.feed_of(member.name)
@@ -161,6 +170,12 @@ fn Scene.compare(edit self) {
       expect read<Report>(reader.get("/reports/{report.id}")) == report
       expect read<Thread>(reader.get("/threads/{report.id}"))
         == threads.first_where(thread => thread.reports.any(shown => shown.id == report.id))
+    }
+
+    for thread in threads {
+      path = "/threads/{pick(edit @rng, thread.reports).id}/ephemerides"
+      expect read_pages<Ephemeris>(reader, path, limit, query)
+        == model.ephemerides(thread, @board.no_dips_on(star), span)
     }
   }
 }

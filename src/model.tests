@@ -1,6 +1,7 @@
 // A slow, plain board, written from the rules in README.md and NOTES.md. It calls none of the
 // server's code, and searches where the server divides. board.tests compares the two.
 import json { Json }
+import ./fit_model { Placed }
 import ./rhythm { Days, Prediction, Rhythm }
 import ./samples { arcseconds_by_chord }
 import ./sky { Position }
@@ -140,9 +141,14 @@ fn is_firm(report: Report) -> Bool {
   report.rhythm.period_uncertainty.units <= report.rhythm.period.units / 1_000
 }
 
+// It's negative if a's uncertainty is the smaller share of its period.
+fn excess_share(a: Rhythm, b: Rhythm) -> i128 {
+  i128(a.period_uncertainty.units) * i128(b.period.units)
+    - i128(b.period_uncertainty.units) * i128(a.period.units)
+}
+
 fn is_sharper(a: Report, b: Report, reports: [Report]) -> Bool {
-  excess = i128(a.rhythm.period_uncertainty.units) * i128(b.rhythm.period.units)
-    - i128(b.rhythm.period_uncertainty.units) * i128(a.rhythm.period.units)
+  excess = excess_share(a.rhythm, b.rhythm)
   if excess != 0 { return excess < 0 }
   a != b and reports.first_where(each => each == a or each == b) == a
 }
@@ -182,10 +188,12 @@ fn Board.thread(self, star: Star, signal: [Report], others: [List<Report>]) -> T
       posted_at: signal[at].posted_at,
       rhythm: signal[at].rhythm,
       link: links(signal[at], signal[..at]).first(),
-      ruled_out: no_dips.filter_map(no_dip => ruling(no_dip, signal[at].rhythm)).first(),
+      ruled_out: no_dips
+        .filter_map(no_dip => ruling(no_dip, as_predicted(signal[at].rhythm)))
+        .first(),
     }),
     no_dips: no_dips.filter(
-      no_dip => signal.any(report => ruling(no_dip, report.rhythm) is not none)
+      no_dip => signal.any(report => ruling(no_dip, as_predicted(report.rhythm)) is not none)
     ),
     possibly_same_signal: others.filter_map(other => @pointer(star, signal, other)),
     possible_stray_light: @flags(star, signal),
@@ -218,19 +226,69 @@ fn Board.flags(self, star: Star, signal: [Report]) -> List<Flag> {
   flags
 }
 
-fn ruling(no_dip: NoDip, rhythm: Rhythm) -> RuledOut? {
+pub fn ephemerides(thread: Thread, no_dips: [NoDip], span: Watch?) -> List<Ephemeris> {
+  standing =
+    thread.reports.filter(report => report.ruled_out is none).sorted_by(report => report.id[..])
+  combine(standing.map(report => (report.id, report.rhythm))).map(((reports, rhythm)) => {
+    ruled_out = no_dips.filter_map(no_dip => ruling(no_dip, rhythm)).first()
+    due = if ruled_out is none and span is some(watch) { windows(watch, rhythm) } else { [] }
+    Ephemeris {
+      id: reports[0],
+      star: thread.star,
+      thread: thread.id,
+      reports,
+      rhythm,
+      ruled_out,
+      windows: due.first_items(20),
+    }
+  })
+}
+
+// Takes reports' ids and rhythms, oldest first, and returns each ephemeris' ids and rhythm.
+pub fn combine(reports: [(Text, Rhythm)]) -> List<(List<Text>, Prediction)> {
+  var left = copy reports, found = List<(List<Text>, Prediction)>()
+  while not left.is_empty() {
+    var first = left[0]
+    for other in left {
+      if excess_share(other.1, first.1) < 0 { first = other }
+    }
+
+    var ids: List<Text> = [first.0], joined: List<Placed> = [Placed { rhythm: first.1, count: 0 }]
+    for (id, rhythm) in left.sorted_by(other => (other.1.dip_time - first.1.dip_time).abs()) {
+      if id != first.0 and fit_model.places(rhythm, joined) is [only] {
+        ids.push(id)
+        joined.push(only)
+      }
+    }
+
+    left.retain(report => not ids.has(report.0))
+    found.push((ids, fit_model.rhythm_of_all(joined)))
+  }
+
+  reports.flat_map(report => found.filter(each => each.0[0] == report.0))
+}
+
+fn as_predicted(rhythm: Rhythm) -> Prediction {
+  Rhythm { period, period_uncertainty, dip_time, dip_time_uncertainty, duration } = rhythm
+  Prediction { period, period_uncertainty, dip_time, dip_time_uncertainty, duration }
+}
+
+fn ruling(no_dip: NoDip, rhythm: Prediction) -> RuledOut? {
+  RuledOut { by: no_dip.id, window: try windows(no_dip.watch, rhythm).first() }
+}
+
+fn windows(watch: Watch, rhythm: Prediction) -> List<Window> {
   length = rhythm.duration?.units else 0
   half_dip = Days.units(length - length / 2)
+  var inside = List<Window>()
   for cycle in -max_count..=max_count {
     due = rhythm.dip_time + rhythm.period * cycle
     margin = rhythm.dip_time_uncertainty + rhythm.period_uncertainty * cycle.abs() + half_dip
     window = Window { cycle, start: due - margin, end: due + margin }
-    if no_dip.watch.start <= window.start and window.end <= no_dip.watch.end {
-      return RuledOut { by: no_dip.id, window }
-    }
+    if watch.start <= window.start and window.end <= watch.end { inside.push(window) }
   }
 
-  none
+  inside
 }
 
 fn links(report: Report, others: [Report]) -> List<Link> {

@@ -1,6 +1,8 @@
 // Short ways to write a test's values.
 import math { pi }
+import ./posts { Entry }
 import ./rhythm { Days, JulianDate, Period, Rhythm, Uncertainty }
+import ./signals { Report }
 import ./sky { Position }
 
 // Tests count days from Julian date 2460000, which was in February 2023.
@@ -51,3 +53,12 @@ pub const bad_dates: [Str] = [
   "start=tonight&end=2461411",
   "start=&end=",
 ]
+
+pub fn posted_in_order(rhythms: [Rhythm]) -> List<Report> {
+  List.filled_by(rhythms.size, at => Entry {
+    id: at.zero_pad(4),
+    author_name: "ann",
+    posted_at: Moment.epoch(),
+    content: rhythms[at],
+  })
+}

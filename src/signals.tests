@@ -1,15 +1,6 @@
 import random
 import ./rhythm { Days, Period }
-import ./samples { rhythm_of }
-
-fn posted_in_order(rhythms: [Rhythm]) -> List<Report> {
-  List.filled_by(rhythms.size, at => Entry {
-    id: at.zero_pad(4),
-    author_name: "ann",
-    posted_at: Moment.epoch(),
-    content: rhythms[at],
-  })
-}
+import ./samples { posted_in_order, rhythm_of }
 
 // Groups reports of these periods, which all have a dip on the same day.
 fn grouped(periods: [Period]) -> List<List<Period>> {
