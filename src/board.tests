@@ -160,6 +160,8 @@ fn Scene.compare(edit self) {
   for member in @members {
     expect read_pages<Star>(member, "/follows", limit) == @board.followed_by(member.name)
     expect read_pages<Thread>(member, "/feed", limit) == @board.feed_of(member.name)
+    expect read_pages<Ephemeris>(member, "/forecast", limit, query)
+      == @board.forecast_of(member.name, span)
   }
 
   for star in @board.stars {

@@ -33,11 +33,10 @@ pub EphemerisView is Json
 
 const max_windows = 20
 
-// The time that a caller could watch for.
-pub data Dates { start: JulianDate?, end: JulianDate? }
-pub Dates is http.Query { null_is_none = false }
+data Dates { start: JulianDate?, end: JulianDate? }
+Dates is http.Query { null_is_none = false }
 
-pub fn Dates.span(self) -> Watch? {
+fn Dates.span(self) -> Watch? {
   match (@start, @end) {
     (none, none) => none
     (some(start), some(end)) if start < end => Watch { start, end }
@@ -66,6 +65,12 @@ fn with_report(state: State, id: Str, span: Watch?) -> List<EphemerisView>? {
   signal = all.first_where(each => each.any(report => report.id == id))
     else panic("every report is in a signal")
   of_signal(StarView(star, state.star(star)), signal, posts.on_star(state.no_dips, star), span)
+}
+
+// Returns the star's ephemerides by thread, and then by id.
+pub fn on_star(state: State, star: Str, span: Watch) -> List<EphemerisView> {
+  (view, no_dips) = (StarView(star, state.star(star)), posts.on_star(state.no_dips, star))
+  threads.signals_on(state, star).flat_map(signal => of_signal(view, signal, no_dips, span))
 }
 
 fn of_signal(

@@ -42,9 +42,9 @@ fn feed(caller: SignedIn<Text>, request: Request, wanted: pages.Wanted) -> Page<
 }
 
 // A member and a star.
-type Follow = (Text, Text)
+pub type Follow = (Text, Text)
 
-fn follows_of(state: State, member: Str) -> List<Follow> {
+pub fn follows_of(state: State, member: Str) -> List<Follow> {
   claim every key: Follow {
     result.has(key) == (key.0 == member and state.follows.row(key) is not none)
   }

@@ -1,6 +1,6 @@
 import server/scenarios { TestClient, anonymous }
 import server/two_worlds
-import ./scenes { add_no_dip, add_report, add_star, sign_up, with_server }
+import ./scenes { add_no_dip, add_report, add_star, dates, sign_up, with_server }
 
 with scenarios
 
@@ -57,11 +57,13 @@ test "nobody else can tell what a member follows" {
     (ann, bo) = (sign_up("ann"), sign_up("bo"))
     star = add_star(bo, "Vega")
     _ = add_report(bo, star, period: 10, day: 0)
+    _ = add_report(bo, star, period: 20, day: 0)
     _ = add_no_dip(bo, star, 9, 11)
     _ = worlds.secretly(
       owner: ann,
       outsiders: [bo, anonymous()],
       () => ann.put("/follows/{star}", ""),
     )
+    worlds.also_get(["/forecast?{dates(0, 100)}"])
   })
 }

@@ -12,6 +12,7 @@ import server/saved_state
 import ./accounts
 import ./ephemerides
 import ./follows
+import ./forecast
 import ./no_dips
 import ./reports
 import ./stars
@@ -26,6 +27,7 @@ fn add_routes(edit router: http.Router<Text>) {
   threads.add_routes(edit router)
   ephemerides.add_routes(edit router)
   follows.add_routes(edit router)
+  forecast.add_routes(edit router)
   router.health("/healthz", () => true)
 }
 

@@ -17,8 +17,10 @@ fn set_up_member(name: Str) -> Customer {
   star = add_star(member, "Star of {name}")
   report = add_report(member, star, period: 10, day: 0)
   _ = add_no_dip(member, star, 9, 11)
+  _ = add_report(member, star, period: 20, day: 0)  // The no-dip leaves this one standing.
   _ = member.put("/follows/{star}", "")
   _ = member.get("/threads/{report}/ephemerides?{dates(0, 100)}")
+  _ = member.get("/forecast?{dates(0, 100)}")
   Customer { people: [member], leavers: [(spare, spare.new_request("POST", "/logout", ""))] }
 }
 
@@ -39,6 +41,7 @@ test "each route keeps members apart, except for what the board shares" with sce
     :shared_reply("GET /threads/:id/ephemerides"),
     :shared_input("PUT /follows/:id", "id"),
     :shared_reply("GET /feed"),
+    :shared_reply("GET /forecast"),
   ])
 }
 

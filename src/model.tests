@@ -120,6 +120,13 @@ pub fn Board.feed_of(self, member: Str) -> List<Thread> {
   by_latest_post.flat_map(star => @threads_on(star))
 }
 
+pub fn Board.forecast_of(self, member: Str, span: Watch) -> List<Ephemeris> {
+  @followed_by(member)
+    .flat_map(star => @threads_on(star))
+    .flat_map(thread => ephemerides(thread, @no_dips_on(thread.star), span))
+    .filter(ephemeris => not ephemeris.windows.is_empty())
+}
+
 fn spread(first: Report, reports: [Report], leads_to: fn(Report, Report) -> Bool) -> List<Report> {
   var reached: List<Report> = [first]
   for at in 0..reports.size {

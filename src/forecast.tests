@@ -1,0 +1,96 @@
+import server/scenarios { TestClient, anonymous }
+import ./model { Ephemeris }
+import ./posts { Post }
+import ./rhythm { Days, Period }
+import ./samples { bad_dates, on_day, rhythm_of, two_periods }
+import ./scenes {
+  add_no_dip, add_reports, add_star, dates, get_ephemerides, sign_up, window, with_server,
+}
+import ./sky { Position }
+import ./state { Star }
+
+fn forecast_of(client: TestClient, start: Days, end: Days) -> List<Ephemeris> {
+  get_ephemerides(client, "/forecast?{dates(start, end)}")
+}
+
+test "a follower is told when to watch, and seeing no dip then rules out just the ephemeris"
+    with scenarios {
+  with_server(() => {
+    (ann, bob) = (sign_up("ann"), sign_up("bob"))
+    star = add_star(ann, "Vega")
+    ids = add_reports(ann, star, two_periods)
+    _ = bob.put("/follows/{star}", "")
+    (due, thread) = (window(41, 1410.0023, 1410.1387), bob.get("/threads/{ids[0]}").body)
+    expect forecast_of(bob, 1410, 1410.2).map(each => (each.reports, each.windows))
+      == [([ids[0], ids[1]], [due])]
+    expect forecast_of(ann, 1410, 1410.2).is_empty()
+
+    night = add_no_dip(bob, star, 1410, 1410.2)
+    missed = get_ephemerides(bob, "/threads/{ids[0]}/ephemerides?{dates(1399, 1422)}")[0]
+    expect missed.ruled_out == model.RuledOut { by: night, window: due }
+      and missed.windows.is_empty()
+    expect bob.get("/threads/{ids[0]}").body == thread
+    expect forecast_of(bob, 1399, 1422).map(each => (each.id, each.windows))
+      == [(ids[2], [window(70, 1399.64, 1400.36), window(71, 1419.635, 1420.365)])]
+
+    _ = bob.delete("/no-dips/{night}")
+    expect forecast_of(bob, 1399, 1422).map(each => (each.id, each.windows.map(it => it.cycle)))
+      == [(ids[0], [40, 41, 42]), (ids[2], [70, 71])]
+  })
+}
+
+test "a forecast needs a token and two good dates" with scenarios {
+  with_server(() => {
+    ann = sign_up("ann")
+    for query in bad_dates { expect ann.get("/forecast?{query}").status() == 400 }
+    expect ann.get("/forecast").status() == 400
+    expect anonymous().get("/forecast?{dates(0, 1)}").status() == 401
+  })
+}
+
+// Each star has a report for each of its periods, with a dip on day 0.
+fn board_of(stars: [List<Period>]) -> State {
+  var state = State {}
+  for number, periods in stars {
+    star = "s{number}"
+    state.stars.insert(star, Star {
+      name: star,
+      position: Position { ra: 0, dec: 0 },
+      keeper: none,
+    })
+
+    state.follows.put(("ann", star), ())
+    for at, period in periods {
+      content = rhythm_of((period, 0), (0, 0))
+      state.reports.insert("{star}r{at}", Post {
+        star,
+        author: "ann",
+        author_name: "ann",
+        posted_at: Moment.epoch(),
+        content,
+      })
+    }
+  }
+
+  state
+}
+
+fn read_pages(state: State, limit: pages.PageSize, max_posts: Size) -> List<List<Text>> {
+  night = Watch { start: on_day(69.5), end: on_day(70.5) }
+  var found = List<List<Text>>(), from = ""
+  loop {
+    page = page_of(state, "ann", night, pages.Wanted { from, limit }, max_posts)
+    found.push(page.items.map(each => each.id))
+    from = page.next else return found
+  }
+}
+
+test "a page stops short after enough posts, and the pages together miss and repeat nothing" {
+  state = board_of([[11, 13], [], [11, 13], [10, 7, 5], [11], [7]])
+  expect read_pages(state, 20, max_posts: 2) == [[], [], ["s3r0", "s3r2", "s3r1"], ["s5r0"]]
+
+  (limit, max_posts) = (each(1..6), each(1..11))
+  all = read_pages(state, limit, max_posts)
+  expect all.flat_map(page => page) == ["s3r0", "s3r2", "s3r1", "s5r0"]
+  expect all.all(page => page.size <= limit)
+}
