@@ -1,6 +1,7 @@
 // Runs the built server with as many posts as two neighboring stars can have, and kills it. Then
-// one member crowds another's star, and a star beside it is filled with rough guesses. This starts
-// in an empty folder, with the program's path in PROGRAM and its address in URL.
+// one member crowds another's star, and a star beside it is filled with rough guesses. Last, a
+// member who follows all the stars that they may reads their forecast. This starts in an empty
+// folder, with the program's path in PROGRAM and its address in URL.
 import exec
 import json { Json }
 import settings
@@ -31,6 +32,7 @@ data Thread {
 }
 
 data Threads is Json { items: List<Thread> }
+data Forecast is Json { items: List<Saved>, next: Text? }
 
 const member_count = 10
 const posts_per_member = 50
@@ -109,6 +111,46 @@ fn read_star_of_guesses(members: [web.Client]) {
   }
 }
 
+// The first stars are as slow as can be. Their reports' dips are too vague to count the periods
+// between, so each is tried against all the others, and none has a window as short as the night.
+fn read_long_forecast(follower: web.Client, members: [web.Client]) {
+  slow_stars = 5
+  for number in 0..stars_per_member {
+    star = add_star(follower, "Followed {number}", ra: 100)
+    _ = follower.request("/follows/{star}", web.Request { method: "PUT" })
+    if number >= slow_stars {
+      add_report(follower, star, 10, 0)
+      continue
+    }
+
+    for at in 0..member_count * posts_per_member {
+      rhythm = Rhythm {
+        period: 10,
+        period_uncertainty: 0.001,
+        dip_time: Days(2_450_000 + 10 * (at * 37 % 500)),
+        dip_time_uncertainty: 11,
+      }
+
+      _ = members[at / posts_per_member].post_json<Saved>(
+        "/stars/{star}/reports",
+        json.encode(rhythm),
+      )
+    }
+  }
+
+  var sizes = List<Int>(), from = ""
+  loop {
+    page = follower.get_json<Forecast>("/forecast?start=2460009&end=2460011&limit=50&from={from}")
+    sizes.push(page.items.size)
+    from = page.next else break
+  }
+
+  if sizes[0] != 0 { panic("one page took all of the slow stars") }
+  if sizes.sum() != stars_per_member - slow_stars {
+    panic("the forecast misses a star, or repeats one")
+  }
+}
+
 fn main() {
   url = settings.url("URL") else panic("URL isn't set")
   var server = start()
@@ -130,6 +172,7 @@ fn main() {
 
   read_crowded_feed(members[0], sign_in(url, "/join", "pest"))
   read_star_of_guesses(members)
+  read_long_forecast(sign_in(url, "/join", "follower"), members)
 
   stop(server)
 }
