@@ -3,7 +3,7 @@ import error
 import json { Json }
 import server/http { Request, SignedIn }
 import server/verbs { Verbs }
-import ./ephemeris
+import ./ephemeris { Ephemeris }
 import ./no_dips { NoDip }
 import ./pages { Page }
 import ./posts
@@ -32,6 +32,22 @@ pub data EphemerisView {
 pub EphemerisView is Json
 
 const max_windows = 20
+
+spec fn EphemerisView.shows(self, combined: Ephemeris, no_dips: [NoDip], span: Watch?) -> Bool {
+  combined.reports.first()?.id == @id
+    and @reports == combined.reports.map(report => report.id)
+    and @rhythm == combined.rhythm
+    and threads.is_first_ruling(@ruled_out, @rhythm, no_dips)
+    and if @ruled_out is none and span is some(watch) {
+      watch.begins_with(@rhythm, @windows, limit: 20)
+    } else {
+      @windows.is_empty()
+    }
+}
+
+spec fn stands(report: Report, no_dips: [NoDip]) -> Bool {
+  every no_dip in no_dips { not no_dip.content.rules_out(report.content.prediction()) }
+}
 
 data Dates { start: JulianDate?, end: JulianDate? }
 Dates is http.Query { null_is_none = false }
@@ -79,22 +95,46 @@ fn of_signal(
   no_dips: [NoDip],
   span: Watch?,
 ) -> List<EphemerisView> {
-  standing =
-    signal.filter(report => threads.first_ruling(no_dips, report.content.prediction()) is none)
-  ephemeris.combine(standing).map(combined => {
-    ruled_out = threads.first_ruling(no_dips, combined.rhythm)
-    EphemerisView {
-      id: combined.id(),
-      star,
-      thread: signal[0].id,
-      reports: combined.reports.map(report => report.id),
-      rhythm: combined.rhythm,
-      ruled_out,
-      windows: if ruled_out is none and span is some(watch) {
-        watch.covered_windows(combined.rhythm, max_windows)
-      } else {
-        []
-      },
-    }
-  })
+  proved require signal.all_distinct(report => report.id)
+  claim every shown in result { shown.star == star and signal.first()?.id == shown.thread }
+  claim any all: List<Ephemeris> {
+    ephemeris.share_out(all, signal.filter(report => stands(report, no_dips)))
+      and result.size == all.size
+      and every at in 0..all.size { result[at].shows(all[at], no_dips, span) }
+  }
+
+  standing = signal.filter(report => is_standing(report, no_dips))
+  ephemeris.combine(standing).map(each => EphemerisView(each, star, signal[0].id, no_dips, span))
+}
+
+fn is_standing(report: Report, no_dips: [NoDip]) -> Bool {
+  claim result == stands(report, no_dips)
+
+  threads.first_ruling(no_dips, report.content.prediction()) is none
+}
+
+fn EphemerisView.new(
+  combined: Ephemeris,
+  star: StarView,
+  thread: Str,
+  no_dips: [NoDip],
+  span: Watch?,
+) -> EphemerisView {
+  require not combined.reports.is_empty()
+  claim result.shows(combined, no_dips, span) and result.star == star and result.thread == thread
+
+  ruled_out = threads.first_ruling(no_dips, combined.rhythm)
+  EphemerisView {
+    id: combined.id(),
+    star,
+    thread,
+    reports: combined.reports.map(report => report.id),
+    rhythm: combined.rhythm,
+    ruled_out,
+    windows: if ruled_out is none and span is some(watch) {
+      watch.covered_windows(combined.rhythm, max_windows)
+    } else {
+      []
+    },
+  }
 }

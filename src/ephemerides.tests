@@ -1,5 +1,5 @@
 import server/scenarios { TestClient, anonymous }
-import ./model { Ephemeris }
+import ./model
 import ./samples { bad_dates, rhythm_of, two_periods }
 import ./scenes {
   add_no_dip, add_reports, add_star, dates, get_ephemerides, sign_up, window, with_server,
@@ -7,7 +7,7 @@ import ./scenes {
 
 with scenarios
 
-fn of_thread(client: TestClient, report: Str, query: Str = "") -> List<Ephemeris> {
+fn of_thread(client: TestClient, report: Str, query: Str = "") -> List<model.Ephemeris> {
   get_ephemerides(client, "/threads/{report}/ephemerides?{query}")
 }
 

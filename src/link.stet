@@ -192,3 +192,7 @@ pub proof fn honest_reports_are_linked(
 
   prove explains(Beat { length: planet.period, parts: 1 }, (a_orbit - b_orbit).abs(), a, b, ratio)
 }
+
+pub proof fn links_ignore_durations(a: Rhythm, b: Rhythm) {
+  claim between(a, b) == between(Rhythm { ..a, duration: none }, Rhythm { ..b, duration: none })
+}

@@ -70,6 +70,17 @@ proof fn nothing_is_shared_twice(signals: [List<Report>], reports: [Report]) {
   prove every report: Report { copies(reports, report) <= 1 }
 }
 
+proof fn no_signal_repeats_an_id(signals: [List<Report>], reports: [Report]) {
+  require posts.are_oldest_first(reports) and share_out(signals, reports)
+  claim every signal in signals { signal.all_distinct(report => report.id) }
+
+  same_reports_are_shared_out(signals, reports)
+  prove every report: Report { copies(reports, report) <= 1 }
+  prove every signal in signals {
+    every report: Report { copies(signal, report) <= 1 }
+  }
+}
+
 proof fn reordering_keeps_the_rule(
   signals: [List<Report>],
   ordered: [List<Report>],

@@ -96,12 +96,15 @@ pub fn group(reports: [Report]) -> List<List<Report>> {
     every report in signal { reports.has(report) }
   }
 
+  claim every signal in result { signal.all_distinct(report => report.id) }
+
   gathered = gather(reports)
   ordered = gathered.map(signal => in_order_of_links(signal))
   proof reordering_keeps_the_rule(gathered, ordered, reports)
   spec unsorted = ordered
   sorted = ordered.sorted_by(signal => signal[0].id[..])
   proof sorting_keeps_the_rule(unsorted, sorted, reports)
+  proof no_signal_repeats_an_id(sorted, reports)
   sorted
 }
 
@@ -256,7 +259,9 @@ fn chains(reports: [Report]) -> List<List<Report>> {
   signals
 }
 
-spec fn copies(reports: [Report], report: Report) -> Int { reports.count(each => each == report) }
+pub spec fn copies(reports: [Report], report: Report) -> Int {
+  reports.count(each => each == report)
+}
 
 // Removes the first report and all that it's connected to, breadth first.
 fn take_first_chain(edit rest: List<Report>) -> List<Report> {

@@ -105,7 +105,7 @@ spec fn is_first_link(shown: LinkView?, report: Report, above: [Report]) -> Bool
   }
 }
 
-spec fn is_first_ruling(shown: RuledOut?, rhythm: Prediction, watches: [NoDip]) -> Bool {
+pub spec fn is_first_ruling(shown: RuledOut?, rhythm: Prediction, watches: [NoDip]) -> Bool {
   match shown {
     none => every no_dip in watches { not no_dip.content.rules_out(rhythm) }
     some(ruled_out) => any at in 0..watches.size {
@@ -200,6 +200,7 @@ pub fn signals_on(state: State, star: Str) -> List<List<Report>> {
   }
 
   claim every signal in result { not signal.is_empty() and signals.is_connected(signal) }
+  claim every signal in result { signal.all_distinct(report => report.id) }
   claim every signal in result {
     every report in signal { state.reports.row(report.id)?.star == star }
   }

@@ -46,6 +46,19 @@ pub spec fn Watch.covers_window(self, rhythm: Prediction, window: Window) -> Boo
     and window.end.units == predicted(rhythm, window.cycle) + margin(rhythm, window.cycle)
 }
 
+// The windows are the first that it covers, in order, and stop short of the limit only at the last.
+pub spec fn Watch.begins_with(self, rhythm: Prediction, windows: [Window], limit: Size) -> Bool {
+  windows.size <= limit
+    and (every window in windows { @covers_window(rhythm, window) })
+    and (every at in 0..windows.size { windows[at].cycle == windows[0].cycle + at })
+    and every cycle: Int {
+      if @covers(rhythm, cycle) {
+        (windows.is_empty() or windows[0].cycle <= cycle)
+          and (windows.size == limit or (windows.last() is some(last) and cycle <= last.cycle))
+      }
+    }
+}
+
 // Returns the first window that the watch covered whole, and that so rules out the rhythm's period.
 pub fn Watch.covered_window(self, rhythm: Prediction) -> Window? {
   claim if result is some(window) { @covers_window(rhythm, window) }
@@ -58,6 +71,8 @@ pub fn Watch.covered_window(self, rhythm: Prediction) -> Window? {
 
 // Returns the first windows that a watch like this would cover whole, up to `limit` of them.
 pub fn Watch.covered_windows(self, rhythm: Prediction, limit: Size) -> List<Window> {
+  claim @begins_with(rhythm, result, limit)
+
   (first, last) = @covered_cycles(rhythm)
   List.filled_by((last - first + 1).clamp(0, limit), at => Window(rhythm, first + at))
 }
@@ -65,6 +80,8 @@ pub fn Watch.covered_windows(self, rhythm: Prediction, limit: Size) -> List<Wind
 // Returns the first cycle whose window starts inside the watch, and the last whose window ends
 // there.
 fn Watch.covered_cycles(self, rhythm: Prediction) -> (Int, Int) {
+  claim every cycle: Int { @covers(rhythm, cycle) == (result.0 <= cycle <= result.1) }
+
   // Going forward from the reported dip, the shortest period gives a window's start and the longest
   // its end. Going back, it's the other way around.
   shortest = (rhythm.period - rhythm.period_uncertainty).units
