@@ -6,6 +6,7 @@ import server/verbs { Verbs }
 import ./ephemeris { Ephemeris }
 import ./no_dips { NoDip }
 import ./pages { Page }
+import ./planet { Planet }
 import ./posts
 import ./rhythm { JulianDate, Prediction }
 import ./signals { Report }
@@ -43,6 +44,23 @@ spec fn EphemerisView.shows(self, combined: Ephemeris, no_dips: [NoDip], span: W
     } else {
       @windows.is_empty()
     }
+}
+
+// Nobody who watches for the whole of a window misses a planet that the reports are true of.
+pub proof fn no_window_misses_the_planet(
+  shown: EphemerisView,
+  combined: Ephemeris,
+  no_dips: [NoDip],
+  span: Watch?,
+  real: Planet,
+) {
+  require combined.is_sound() and shown.shows(combined, no_dips, span)
+  require ephemeris.fits_all(real, combined.reports)
+  claim every window in shown.windows { real.dips_inside(window, shown.rhythm.duration) } by {
+    if span is some(watch) {
+      planet.each_window_holds_a_dip(real, shown.rhythm, watch, window)
+    }
+  }
 }
 
 spec fn stands(report: Report, no_dips: [NoDip]) -> Bool {
@@ -100,7 +118,9 @@ fn of_signal(
   claim any all: List<Ephemeris> {
     ephemeris.share_out(all, signal.filter(report => stands(report, no_dips)))
       and result.size == all.size
-      and every at in 0..all.size { result[at].shows(all[at], no_dips, span) }
+      and every at in 0..all.size {
+        all[at].is_sound() and result[at].shows(all[at], no_dips, span)
+      }
   }
 
   standing = signal.filter(report => is_standing(report, no_dips))

@@ -2,13 +2,32 @@
 // periods lie between their dips.
 import ./anchors
 import ./fit { Fit }
-import ./rhythm { Prediction }
+import ./planet { Orbit, Planet }
+import ./rhythm { Period, Prediction }
 import ./signals { copies, Report }
 
 // The reports are in order of joining.
 pub data Ephemeris { reports: List<Report>, rhythm: Prediction }
 
 pub fn Ephemeris.id(self) -> Str { @reports[0].id }
+
+pub spec fn fits_all(planet: Planet, reports: [Report]) -> Bool {
+  every report in reports { planet.fits(report.content.prediction()) }
+}
+
+spec fn is_longest(duration: Period?, reports: [Report]) -> Bool {
+  (every report in reports { (report.content.duration else 0) <= (duration else 0) })
+    and any report in reports { (report.content.duration else 0) == (duration else 0) }
+}
+
+// Some planet fits all of its reports, and each one that does fits its rhythm.
+pub spec fn Ephemeris.is_sound(self) -> Bool {
+  (any planet: Planet { fits_all(planet, @reports) })
+    and (every planet: Planet {
+      if fits_all(planet, @reports) { planet.fits(@rhythm) }
+    })
+    and is_longest(@rhythm.duration, @reports)
+}
 
 // No report is lost, shown twice or brought in from elsewhere.
 pub spec fn share_out(ephemerides: [Ephemeris], reports: [Report]) -> Bool {
@@ -21,10 +40,11 @@ pub spec fn share_out(ephemerides: [Ephemeris], reports: [Report]) -> Bool {
 pub fn combine(reports: [Report]) -> List<Ephemeris> {
   proved require reports.all_distinct(report => report.id)
   claim share_out(result, reports)
+  claim every each in result { each.is_sound() }
 
   var found = List<Ephemeris>(), rest = anchors.sharpest_first(reports)
   while not rest.is_empty() {
-    invariant every each in found { not each.reports.is_empty() }
+    invariant every each in found { not each.reports.is_empty() and each.is_sound() }
     invariant every report: Report {
       found.sum(each => copies(each.reports, report)) + copies(rest, report)
         == copies(reports, report)
@@ -42,7 +62,7 @@ pub fn combine(reports: [Report]) -> List<Ephemeris> {
 fn take_first(edit rest: List<Report>) -> Ephemeris {
   require not rest.is_empty()
   proved require every report: Report { copies(rest, report) <= 1 }
-  claim result.reports.first() == (old rest)[0]
+  claim result.reports.first() == (old rest)[0] and result.is_sound()
   claim every report: Report {
     copies(result.reports, report) + copies(rest, report) == copies(old rest, report)
   }
@@ -54,7 +74,8 @@ fn take_first(edit rest: List<Report>) -> Ephemeris {
   )
 
   for at, other in nearest_first {
-    invariant reports.first() == first
+    invariant reports.first() == first and is_longest(fit.duration, reports)
+    invariant is_fit_of(fit, reports)
     invariant every report: Report {
       copies(reports, report)
         <= copies(nearest_first[..at], report) + if report == first { 1 } else { 0 }
@@ -70,5 +91,43 @@ fn take_first(edit rest: List<Report>) -> Ephemeris {
     copies(rest, report) == if reports.has(report) { 0 } else { copies(tried, report) }
   }
 
-  Ephemeris { reports, rhythm: fit.prediction() }
+  rhythm = fit.prediction()
+  proof fit_speaks_for_reports(fit, reports, rhythm)
+  Ephemeris { reports, rhythm }
+}
+
+spec fn is_fit_of(fit: Fit, reports: [Report]) -> Bool {
+  reports.first() is some(first) and every planet: Planet {
+    fit.allows(planet)
+      == (planet.fits_at(Orbit { number: 0 }, first.content.prediction())
+        and fits_all(planet, reports))
+  }
+}
+
+proof fn fit_speaks_for_reports(fitted: Fit, reports: [Report], rhythm: Prediction) {
+  require is_fit_of(fitted, reports)
+  require every each: Planet {
+    if fitted.allows(each) { each.fits(rhythm) }
+  }
+
+  claim any each: Planet { fits_all(each, reports) }
+  claim every each: Planet {
+    if fits_all(each, reports) { each.fits(rhythm) }
+  }
+
+  fit.some_planet_fits(fitted)
+  prove every each: Planet, orbit: Orbit {
+    if fits_all(each, reports) and each.fits_at(orbit, reports[0].content.prediction()) {
+      each.fits(rhythm)
+    }
+  } by {
+    prove every report in reports {
+      each.counted_from(orbit).fits(report.content.prediction())
+    } by {
+      planet.any_dip_can_be_the_epoch(each, orbit, report.content.prediction())
+    }
+
+    prove fitted.allows(each.counted_from(orbit))
+    planet.any_dip_can_be_the_epoch(each, orbit, rhythm)
+  }
 }

@@ -4,8 +4,8 @@ import ./rhythm { Days, Rhythm }
 import ./samples { on_day, posted_in_order, rhythm_of }
 import ./watch { Watch }
 
-// In billionths of a day. Its dips are at `epoch`, and each `period` before and after.
-data Planet { period: Int, epoch: Int }
+// A planet, in billionths of a day. Its dips are at `epoch`, and each `period` before and after.
+data Simulated { period: Int, epoch: Int }
 
 // Returns a value that misses the truth by at most `reach`, and an uncertainty that covers the
 // miss.
@@ -15,7 +15,7 @@ fn measure(edit rng: Rng, truth: Int, reach: Int) -> (Days, Days) {
 }
 
 // Some reports are so vague that the count of periods is lost.
-fn Planet.observe(self, edit rng: Rng, orbit: Int) -> Rhythm {
+fn Simulated.observe(self, edit rng: Rng, orbit: Int) -> Rhythm {
   period = measure(edit rng, @period, @period / [3, 10, 1_000][rng.below(3)])
   dip = measure(edit rng, @epoch + orbit * @period, @period / [1, 2, 5, 20][rng.below(4)])
   duration = rng.below(period.0.units / 2 + 1)
@@ -26,7 +26,7 @@ fn Planet.observe(self, edit rng: Rng, orbit: Int) -> Rhythm {
 test "reports of similar planets are combined as the model does it" (seed: Int) {
   var rng = random.new(seed)
   scale = [1, 1, 1_000_000_007][rng.below(3)]
-  planets = List.filled_by(1 + rng.below(2), _ => Planet {
+  planets = List.filled_by(1 + rng.below(2), _ => Simulated {
     period: (30 + rng.below(3)) * scale,
     epoch: rng.below(8) * scale,
   })
@@ -41,7 +41,7 @@ test "reports of similar planets are combined as the model does it" (seed: Int) 
 
 test "a planet dips wholly inside each window that its honest reports give" (seed: Int) {
   var rng = random.new(seed)
-  planet = Planet { period: 2 + rng.below(10.pow(1 + rng.below(11))), epoch: 0 }
+  planet = Simulated { period: 2 + rng.below(10.pow(1 + rng.below(11))), epoch: 0 }
   orbits = min(10.pow(rng.below(14)), Days(30_000).units / planet.period)
   reports = posted_in_order(List.filled_by(12, _ => {
     planet.observe(edit rng, orbit: rng.below(2 * orbits + 1) - orbits)
