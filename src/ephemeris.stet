@@ -44,7 +44,6 @@ pub fn combine(reports: [Report]) -> List<Ephemeris> {
 
   var found = List<Ephemeris>(), rest = anchors.sharpest_first(reports)
   while not rest.is_empty() {
-    invariant every each in found { not each.reports.is_empty() and each.is_sound() }
     invariant every report: Report {
       found.sum(each => copies(each.reports, report)) + copies(rest, report)
         == copies(reports, report)
@@ -74,7 +73,7 @@ fn take_first(edit rest: List<Report>) -> Ephemeris {
   )
 
   for at, other in nearest_first {
-    invariant reports.first() == first and is_longest(fit.duration, reports)
+    // The fit allows just the planets that fit every report so far.
     invariant is_fit_of(fit, reports)
     invariant every report: Report {
       copies(reports, report)

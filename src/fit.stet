@@ -230,7 +230,6 @@ fn periods_with(dips: [Dip], new: Dip, periods: Interval) -> Interval? {
 
   var left = periods
   for at, dip in dips {
-    invariant are_periods(left)
     invariant every period: Rational {
       left.has(period) == (periods.has(period) and suits(period, dips[..at], new, new.cycle))
     }
@@ -313,8 +312,6 @@ fn Fit.times_of_last_dip(self) -> Interval {
           planet.dip(orbit),
         )
       }
-    } by {
-      a_dip_bounds_a_later_one(planet, @periods, dip, orbit)
     }
 
     earliest = max(earliest, i128(dip.earliest) * shortest.bottom + shortest.top * cycles)

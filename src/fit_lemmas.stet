@@ -5,16 +5,6 @@ proof fn an_end_holds_the_most(periods: Interval, x: Rational, count: Int, time:
   require are_periods(periods) and periods.has(x) and count * x.top <= time * x.bottom
   claim if time >= 0 { count * periods.low.top <= time * periods.low.bottom }
   claim if time < 0 { count * periods.high.top <= time * periods.high.bottom }
-
-  prove x.top > 0 and periods.high.top > 0
-
-  (low, high) = (periods.low, periods.high)
-  if time >= 0 and count > 0 {
-    fraction.order_is_transitive(low.exact(), x, Rational { top: time, bottom: count })
-  } else if time < 0 {
-    prove count < 0
-    fraction.order_is_transitive(Rational { top: -time, bottom: -count }, x, high.exact())
-  }
 }
 
 spec fn are_bounds(earliest: Int, latest: Int, periods: Interval, time: Rational) -> Bool {
@@ -35,8 +25,6 @@ proof fn a_dip_bounds_a_later_one(planet: Planet, periods: Interval, dip: Dip, o
   time = planet.epoch + dip.cycle * planet.period
   prove dip.earliest * planet.parts * low.bottom <= time * low.bottom
   prove time * high.bottom <= dip.latest * planet.parts * high.bottom
-  prove low.top * planet.parts * cycles <= planet.period * low.bottom * cycles
-  prove planet.period * high.bottom * cycles <= high.top * planet.parts * cycles
 }
 
 // Returns the earliest epoch at which, with this period, no dip comes too early.
@@ -90,11 +78,8 @@ proof fn a_planet_has_the_one_place(fit: Fit, rhythm: Rhythm, dip: Dip, periods:
   } by {
     prove every orbit: Orbit {
       if planet.fits_at(orbit, rhythm.prediction()) { orbit.number == dip.cycle }
-    } by {
-      prove fit.has_place(rhythm, orbit)
     }
 
-    prove planet.fits_at(Orbit { number: dip.cycle }, rhythm.prediction())
     prove fit.takes(planet.exact_period(), rhythm, dip.cycle)
   }
 

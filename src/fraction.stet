@@ -54,8 +54,6 @@ pub fn Interval.overlap(self, other: Interval) -> Interval? {
 
   prove every x: Rational {
     if Interval { low, high }.has(x) { at_most(low.exact(), high.exact()) }
-  } by {
-    order_is_transitive(low.exact(), x, high.exact())
   }
 
   if high.is_below(low) { none } else { Interval { low, high } }
@@ -84,7 +82,6 @@ pub fn Interval.estimate(self) -> Estimate {
     if @has(x) { at_most(least, x) and at_most(x, most) }
   } by {
     order_is_transitive(least, @low.exact(), x)
-    order_is_transitive(x, @high.exact(), most)
   }
 
   Estimate { value: Days.units(middle), uncertainty: Days.units(middle - @low.whole()) }

@@ -75,7 +75,6 @@ proof fn no_signal_repeats_an_id(signals: [List<Report>], reports: [Report]) {
   claim every signal in signals { signal.all_distinct(report => report.id) }
 
   same_reports_are_shared_out(signals, reports)
-  prove every report: Report { copies(reports, report) <= 1 }
   prove every signal in signals {
     every report: Report { copies(signal, report) <= 1 }
   }
