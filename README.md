@@ -28,6 +28,20 @@ api /feed
 
 The feed has one thread. Its second report is linked to the first at `"1:2"`, and is `ruled_out` by that night.
 
+### Planning a night
+A second report of 10 days, a hundred periods later, narrows the period. The member then asks what they can test from Julian date 2461410 to 2461410.2:
+
+```sh
+api /stars/$STAR/reports --json '{"period":10,"period_uncertainty":0.003,"dip_time":2461000.05,"dip_time_uncertainty":0.01,"duration":0.1}'
+api '/forecast?start=2461410&end=2461410.2'
+```
+
+The forecast has one ephemeris, which combines the two reports into 10.0005 ± 0.0002 days. Its window is from 2461410.0023 to 2461410.1387, a little over three hours. If they watch all of that and see nothing, this rules the ephemeris out:
+
+```sh
+api /stars/$STAR/no-dips --json '{"start":2461410,"end":2461410.2}'
+```
+
 ## Routes
 All but `/join`, `/login` and `/healthz` need a member's token.
 
@@ -38,16 +52,18 @@ All but `/join`, `/login` and `/healthz` need a member's token.
 | `POST /stars` | Adds a star, with its `name` and its `position` of `ra` and `dec` in degrees |
 | `GET /stars?name=`, `GET /stars/:id` | Finds stars by the start of their name, or shows one |
 | `PUT /stars/:id/position` | Corrects `ra` and `dec` |
-| `POST /stars/:id/reports` | Reports a `period`, a `dip_time` and the `_uncertainty` of each |
+| `POST /stars/:id/reports` | Reports a `period`, a `dip_time` and the `_uncertainty` of each. It may give the dip's `duration`, above 0 and at most half the period |
 | `GET /reports/:id` | Shows a report with all of its `links` |
 | `POST /stars/:id/no-dips`, `GET /stars/:id/no-dips` | Reports an unbroken watch from `start` to `end` that saw no dip, or lists them. One of more than 200 days gets 400 `too_long` |
 | `DELETE /reports/:id`, `DELETE /no-dips/:id` | Withdraws your own post |
 | `GET /stars/:id/threads` | Lists a star's threads, each with its `reports`, `no_dips`, `possibly_same_signal` and `possible_stray_light` |
 | `GET /threads/:id` | Shows the thread that the report with this id is in |
+| `GET /threads/:id/ephemerides?start=&end=` | Lists that thread's ephemerides, with their `windows` between the two dates. Give both dates or neither |
 | `PUT /follows/:id`, `DELETE /follows/:id`, `GET /follows` | Follows a star, stops, or lists those that you follow |
 | `GET /feed` | Lists the threads of the stars that you follow |
+| `GET /forecast?start=&end=` | Lists the ephemerides of those stars that have a window between the two dates |
 
-Periods and uncertainties are in days, and times are full barycentric Julian dates. A number has at most nine decimal places. A list has `items` and `next`. Pass that as `?from=` for the following page, and `?limit=` for up to 50 items in place of 20.
+Periods, durations and uncertainties are in days, and times are full barycentric Julian dates. A number has at most nine decimal places. A list has `items` and `next`. Pass that as `?from=` for the following page, and `?limit=` for up to 50 items in place of 20. A page of the forecast may be short, or empty, and still have a `next`.
 
 **Post three sigma as an uncertainty.** Each is taken as a hard bound, so one sigma misses many true links.
 
@@ -56,7 +72,7 @@ On a crowded part of the sky, a thread's flags cover only the nearest stars, and
 ## How reports are compared
 Two reports **agree** at a ratio m:n, in lowest terms and from 1 to 4, if one underlying period goes m times into the first period, n times into the second, and a whole number of times into the time between their dips, all within the stated uncertainties. A link has `is_timing_ambiguous` if more than one whole number fits, which makes the timing weak evidence.
 
-The **window** for the dip that's k periods from the reported one is `dip_time + k × period`, give or take `dip_time_uncertainty + |k| × period_uncertainty`.
+The **window** for the dip that's k periods from the reported one is `dip_time + k × period`, give or take `dip_time_uncertainty + |k| × period_uncertainty`. `dip_time` is the dip's middle, so a `duration` widens each side by half of it, rounded up to nine places. Links, flags and who shares a thread ignore the duration.
 
 ## Which reports share a thread
 A report is **firm** if its period's uncertainty is at most a thousandth of its period, and otherwise **rough**. Of two reports, the **sharper** is the one for which that share is smaller, or the older if the shares are equal.
@@ -67,16 +83,31 @@ So reports in two threads may agree. A thread's `possibly_same_signal` has an en
 
 The rule has a limit: two planets near a whole-number ratio can still share a thread, and one planet can have two.
 
+## Ephemerides
+An **ephemeris** combines reports of one period, from those of a thread that aren't ruled out. A period and a time **fit** some reports if, within each one's uncertainties, that's its period, and its dip is a whole number of periods from that time.
+1. The sharpest report left starts an ephemeris, and gives it its `id`.
+2. Each other one left is tried once, the nearest in `dip_time` to that first, then the oldest. It joins if it and those already in can be fit together, and only one number of periods from the first's dip to its own allows that.
+3. That's repeated until none is left.
+
+An ephemeris has its `star`, its `thread`'s id, its `reports`' ids in order of joining, and:
+- `rhythm`, which covers the periods that fit, and the times that fit for the latest of the reports' dips. Each is the middle of its range, rounded up to nine places, with the least uncertainty that then covers the range. Its `duration` is the longest that any of them gives.
+- `ruled_out`, as a report with that rhythm would have it. This changes nothing in the thread or its reports.
+- `windows`, the first 20 that lie wholly between `start` and `end`, inclusive. It's empty if the ephemeris is ruled out, or there are no dates.
+
+They're listed by star as `/follows` is, then by thread, then by `id`, oldest first.
+
+This has a limit too: an ephemeris assumes one planet with a steady period, and reports at other ratios don't narrow it.
+
 ## What's proved
 **Links**
 - Comparing two reports gives a link exactly when they agree. So two honest reports of one planet, at such a ratio, always get one.
-- No simpler ratio than the link's fits, it's marked ambiguous exactly when more than one whole number fits the timing, and both sides get the same link.
+- No simpler ratio than the link's fits, it's marked ambiguous exactly when more than one whole number fits the timing, and both sides get the same link. A duration never changes it.
 - A report shows a link to every other report on its star that agrees with it, and to no others. The ratio is written with its own period first.
 
 **No-dips**
-- A watch rules out a period exactly when it covers a whole window. A planet with any period and timing within the uncertainties would then have dipped during it.
+- A watch rules out a period exactly when it covers a whole window, duration included. A planet with any period and timing within the uncertainties would then have dipped during it.
 - A report in a thread is ruled out exactly when a no-dip on its star does that. It names the first such no-dip, and a window that it covered.
-- A thread has exactly the no-dips that rule out one of its periods.
+- A thread has exactly the no-dips that rule out one of its reports.
 
 **Threads**
 - Each of a star's stored reports is in exactly one of its threads, as it was posted, and its id leads there. No other star's report is in one.
@@ -85,6 +116,12 @@ The rule has a limit: two planets near a whole-number ratio can still share a th
 - A thread points to exactly the other threads of its star in which a report agrees with one of its own, and they point back. The entries are in the order given above, and each names that pair of reports and their link.
 - Every report but a thread's first shows its link to the first one above it that agrees, with its own period first.
 - A thread's id is that of its earliest report, and a star's threads are in the order of those.
+
+**Ephemerides**, given a thread's reports and its star's no-dips
+- Each report that isn't ruled out is in exactly one of the thread's ephemerides, and they have no others.
+- A report that's tried joins exactly when it fits with those already in at just one number of periods. So some planet fits all of an ephemeris' reports.
+- Every such planet fits the ephemeris' rhythm, whose duration is the longest of the reports'. If its dip is no longer than that, it dips wholly inside each of the windows.
+- An ephemeris is ruled out exactly when a no-dip covered one of its own windows whole, and names the first such no-dip. Otherwise it lists the first 20 windows between the dates, or all of them if there are fewer.
 
 **Stray light**
 - The search for a star's neighbors finds every one with a report that a look at all the stars would, nearest first. This takes the distances as given, and that stars within 150 arcseconds are as close in declination.
@@ -95,12 +132,14 @@ The rule has a limit: two planets near a whole-number ratio can still share a th
 - No route saves a post under another member's account or name, edits a post, removes someone else's, posts about an unknown star, or saves a new watch of more than 200 days. None changes another member's follows or a star that they keep, removes or renames a star, or adds one under a name that's taken. These rules are also checked on every write.
 - A member's feed doesn't depend on what anyone else follows.
 
-The proofs trust the server library's store and sign-in. Apart from the rules on writes, they stop at the functions that build a report, a thread or the feed, and say nothing of a request that panics or runs out of time.
+The proofs trust the server library's store and sign-in. Apart from the rules on writes, they stop at the functions that build a report, a thread, its ephemerides or the feed, and say nothing of a request that panics or runs out of time.
 
 ## What's only tested
 src/board.tests draws small boards, with withdrawals, members who leave and power failures, and compares the replies with those of a plain model. It and the other tests cover:
 - That a route saves what was sent, calls those functions for the right star and member, and sends their answers as JSON and in pages.
 - Which threads the feed has, and their order. That no other route gives away what a member follows.
+- That ephemerides are made from the right thread and no-dips, which report starts each, and the order in which the rest are tried. That a rhythm is centered, and no wider than it has to be.
+- Which ephemerides the forecast has, the order of both lists, and that the forecast's pages miss and repeat nothing. test/run.stet reads one of 2,000 stars to its end.
 - Distances on the sky, and that near stars are near in declination. The distance that a flag shows.
 - The choices that NOTES.md makes among true answers: the order of a thread's later reports, a tie between a ratio and its inverse, and the pair that a flag names. That the window shown is the first one covered.
 - Which spellings count as one star's name, and which names a new member may have.
