@@ -13,7 +13,7 @@ pub fn add_routes(edit router: http.Router<Text>) { router.read("GET /forecast",
 // A star may take a long time and have no window, so a page takes no more stars after this.
 const posts_per_page = 2_000
 
-data Dates { start: JulianDate, end: JulianDate } where start < end, "start must be before end"
+data Dates { start: JulianDate, end: JulianDate } where start < end, "needs a start before the end"
 Dates is http.Query
 
 fn list(
