@@ -1,7 +1,7 @@
 # Notes
 
 ## Open questions
-- **Should an ephemeris' rhythm keep to a report's limits?** It doesn't, since cutting it down could put a real dip outside its windows. Its duration can be over half its period, and its dip's time can be outside the dates that a report may give.
+- **May a keeper remove a star that other members have posted on?** Not today: that gets 409 `others_posted` until they've withdrawn their reports and no-dips, or left. The ticket has a star's posts go with it, but that would let a keeper withdraw what someone else posted, against rule 6, which the ticket doesn't name. So one post by another member keeps a mistaken star on the board. To allow it, rule 6 needs an exception.
 
 ## Rules that must always hold
 1. My report is linked to another only when both period and timing agree within our stated uncertainties. If they do agree, on one star, we're linked.
@@ -15,12 +15,17 @@
 9. A planet that fits an ephemeris' reports, and whose dip is no longer than its duration, dips wholly inside each of its windows.
 10. Each report that isn't ruled out is in exactly one ephemeris, with none from another thread.
 11. I can read my forecast to its end, however much I follow.
+12. Only a star's keeper can remove it.
+13. A removal happens whole or not at all, even in a crash, and no list or flag then shows the star or a post on it.
+14. Removing a star leaves every other star, and its posts and followers, as they were.
 
 ## Other rules
 - Anyone may join. Every member sees every post and its author's name, but not what others follow.
 - A member's name takes up to 64 bytes, is unique apart from case, and can't be "." or "..". Members who joined with characters that are no longer allowed keep their names, and can log in and post. A name that only looks like another is allowed, as "Ian" is beside "lan".
 - A star's name takes up to 100 bytes, and is unique apart from case, spaces of any kind, invisible characters, the kind of dash or minus, and raised, wide or styled forms such as "¹". It needs a visible character. Letters of different scripts stay different, even if they look alike. Two catalog names for one star count as two nearby stars. So do two spellings of one name that an older board holds, and a search finds both.
-- The member who adds a star is its keeper, and only they can correct its position. Once they've left, the next member to correct it becomes its keeper. Nothing limits the number of stars on the board.
+- The member who adds a star is its keeper, and only they can correct its position or remove it. Once they've left, nobody can remove it until the next member to correct it becomes its keeper. Nothing limits the number of stars on the board.
+- A removed star's posts and follows go with it, and count toward nobody's limits. Its followers aren't told, and `DELETE /follows/:id` gets 204 for it, as for any unknown star. Its name is free, and a star that takes it starts afresh.
+- A list goes on from its `next` even if that star has been removed, but the removed star's own lists get 404.
 - A period is above 0 and at most 100,000 days, and its uncertainty is less than it. A dip's uncertainty is at most 100,000 days. Either may be 0.
 - A Julian date is from 2,400,000 to 2,500,000, so a shortened one such as BTJD is refused. A tenth decimal place is refused, and not rounded.
 - A dip's time may be in the future, as in a prediction. A watch can't end more than 15 minutes from now.
@@ -31,9 +36,10 @@
 - A watch that covers the reported dip itself rules the period out too, with `cycle` 0. Two watches are never added together.
 - A thread has only the no-dips that rule out one of its reports, so one that rules out just an ephemeris isn't there. The star's list has them all.
 - A thread has one flag for each star within 150 arcseconds on which a report agrees with one of its own, nearest first. It names the thread's first such report, and that star's oldest that agrees with it. Reports that are ruled out count too.
-- A thread's flags cover the nearest 200 stars that have reports, or fewer once those have 2,000 reports between them. `next_neighbor` then leads to the rest, and counts only stars that have reports. If those change between requests, one may be missed or repeated in that pass.
+- A thread's flags cover the nearest 200 stars that have reports, or fewer once those have 2,000 reports between them. `next_neighbor` then leads to the rest, and counts only stars that have reports. If those change between requests, as when one is removed, one may be missed or repeated in that pass.
 - `possibly_same_signal` counts every link, even one with ambiguous timing or to a report that's ruled out.
 - The feed begins with the star that has the latest post, and gives each star's threads oldest first. A new flag doesn't move a star up. A star whose posts change while the feed is being paged through may be missed or repeated in that pass.
+- An ephemeris' rhythm needn't keep to a report's limits. Its duration can be over half its period, and its dip's time can be outside the dates that a report may give.
 - An empty `start` or `end` is a bad one, and gets 400. They may be any distance apart.
 - A page of the forecast takes no more stars once those that it has looked at have 2,000 posts between them. An ephemeris whose `id` or thread changes while a list is being paged through may be missed or repeated in that pass.
 - A post can't be edited, only withdrawn. A member who leaves takes their posts and follows with them, and their stars stay. Leaving needs the password once a session is ten minutes old.
