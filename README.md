@@ -52,6 +52,7 @@ All but `/join`, `/login` and `/healthz` need a member's token.
 | `POST /stars` | Adds a star, with its `name` and its `position` of `ra` and `dec` in degrees |
 | `GET /stars?name=`, `GET /stars/:id` | Finds stars by the start of their name, or shows one |
 | `PUT /stars/:id/position` | Corrects `ra` and `dec` |
+| `DELETE /stars/:id` | Removes a star that you keep, with your posts on it and everyone's follows of it, and frees its name. It gets 409 `others_posted` while another member has a post on it |
 | `POST /stars/:id/reports` | Reports a `period`, a `dip_time` and the `_uncertainty` of each. It may give the dip's `duration`, above 0 and at most half the period |
 | `GET /reports/:id` | Shows a report with all of its `links` |
 | `POST /stars/:id/no-dips`, `GET /stars/:id/no-dips` | Reports an unbroken watch from `start` to `end` that saw no dip, or lists them. One of more than 200 days gets 400 `too_long` |

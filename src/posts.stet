@@ -38,6 +38,14 @@ pub fn withdraw_all<T: Copy + Owned>(edit posts: Posts<T>, tx: Tx) {
   for id in posts.all_with_key(it => it.author, tx.user_id).keys() { posts.remove(id) }
 }
 
+pub fn has_other_author<T: Copy + Owned>(posts: Posts<T>, star: Str, member: Str) -> Bool {
+  posts.all_with_key(it => it.star, star).values().any(post => post.author != member)
+}
+
+pub fn remove_all_on<T: Copy + Owned>(edit posts: Posts<T>, star: Str) {
+  for id in posts.all_with_key(it => it.star, star).keys() { posts.remove(id) }
+}
+
 // A star's posts are compared in pairs whenever it's read, which is why they're limited. One
 // member's share of them is limited so that they can't shut the others out.
 const max_per_star = 500

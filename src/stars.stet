@@ -4,6 +4,7 @@ import json { Json }
 import server/http { Created, Reply, Request, Response, SignedIn }
 import server/verbs { Verbs }
 import ./pages { Page, PageSize }
+import ./posts
 import ./sky { Position }
 import ./state { database, name_key, Star, StarName }
 
@@ -12,6 +13,7 @@ pub fn add_routes(edit router: http.Router<Text>) {
   router.read("GET /stars", list)
   router.read("GET /stars/:id", show)
   router.write("PUT /stars/:id/position", correct_position)
+  router.write("DELETE /stars/:id", remove)
 }
 
 pub data StarView { id: Text, name: Text, position: Position }
@@ -65,5 +67,21 @@ fn correct_position(
     corrected = Star { ..star, position, keeper: tx.user_id }
     state.stars.put(id, corrected)
     http.json_of(200, StarView(id, corrected))
+  })
+}
+
+fn remove(caller: SignedIn<Text>, request: Request, id: Str) -> Response {
+  database.write(request, caller, (state, tx) => {
+    star = error.found(state.stars.get(id))
+    if star.keeper != tx.user_id { fail error.forbidden("only a star's keeper can remove it") }
+
+    // Its posts go with it, and only its author can withdraw a post.
+    if posts.has_other_author(state.reports, id, tx.user_id)
+        or posts.has_other_author(state.no_dips, id, tx.user_id) {
+      fail error.conflict("other members have posted on that star", code: "others_posted")
+    }
+
+    state.remove_star(id)
+    http.empty(204)
   })
 }

@@ -1,6 +1,7 @@
 import tasks
-import server/scenarios { anonymous }
-import ./scenes { post_star, sign_up, with_server }
+import server/scenarios { TestClient, anonymous }
+import ./samples { rhythm_of }
+import ./scenes { add_no_dip, add_report, add_star, post_report, post_star, sign_up, with_server }
 
 with scenarios
 
@@ -107,5 +108,71 @@ test "a position is corrected by the star's keeper, or by a new one once they've
     scenarios.wait(1m)
     expect bo.put("{path}/position", `{"ra":3,"dec":3}`).status() == 200
     expect cy.put("{path}/position", `{"ra":4,"dec":4}`).status() == 403
+  })
+}
+
+fn add_toi(client: TestClient, name: Str) -> Text {
+  add_star(client, name, ra: 68.4155, dec: -51.9562)
+}
+
+test "a star is removed by its keeper alone, and is then unknown" {
+  with_server(() => {
+    (ann, bob) = (sign_up("ann"), sign_up("bob"))
+    star = add_toi(ann, "TOI-207")
+    path = "/stars/{star}"
+    expect anonymous().delete(path).status() == 401
+    expect bob.delete(path).status() == 403
+    expect bob.get(path).status() == 200
+
+    expect ann.delete(path).status() == 204
+    for reply in [
+      ann.get(path),
+      ann.get("{path}/threads"),
+      ann.get("{path}/no-dips"),
+      post_report(ann, star, rhythm_of((10, 0.001), (0, 0.01))),
+      ann.post("{path}/no-dips", `{"start":2460003,"end":2460004}`),
+      ann.put("/follows/{star}", ""),
+      ann.put("{path}/position", `{"ra":1,"dec":1}`),
+      ann.delete(path),
+    ] {
+      expect reply.status() == 404
+    }
+
+    expect ann.get("/stars?name=TOI").int_at("items.size") == 0
+  })
+}
+
+test "a star whose keeper has left is removed only by one who has corrected it" {
+  with_server(() => {
+    (ann, bob) = (sign_up("ann"), sign_up("bob"))
+    path = "/stars/{add_toi(ann, "TOI-207")}"
+    expect ann.delete("/me").status() == 204
+    expect bob.delete(path).status() == 403
+    expect bob.put("{path}/position", `{"ra":1,"dec":1}`).status() == 200
+    expect bob.delete(path).status() == 204
+  })
+}
+
+test "a star stays for as long as another member has a post on it" {
+  with_server(() => {
+    (ann, bob) = (sign_up("ann"), sign_up("bob"))
+    star = add_toi(ann, "TOI-207")
+    _ = add_report(ann, star, period: 10, day: 0)
+    _ = bob.put("/follows/{star}", "")
+    his = if each(true, false) {
+      "/reports/{add_report(bob, star, period: 5, day: 0)}"
+    } else {
+      "/no-dips/{add_no_dip(bob, star, 9, 11)}"
+    }
+
+    feed = bob.get("/feed").body
+    refused = ann.delete("/stars/{star}")
+    expect refused.status() == 409 and refused.text_at("error") == "others_posted"
+    expect bob.delete("/stars/{star}").status() == 403
+    expect bob.get("/feed").body == feed
+
+    expect bob.delete(if each(true, false) { his } else { "/me" }).status() == 204
+    scenarios.wait(1m)  // The posts of a member who leaves are removed in the background.
+    expect ann.delete("/stars/{star}").status() == 204
   })
 }

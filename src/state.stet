@@ -65,12 +65,21 @@ pub StarIndexes is store.Indexes<Text, Star> {
   }
 }
 
+pub data FollowIndexes { star: store.Index<Text> }
+
+pub FollowIndexes is store.Indexes<(Text, Text), ()> {
+  fn add_keys(edit self, follow: (Text, Text), _row: ()) { @star.add(follow.1) }
+}
+
+// The key is a member and a star.
+type Follows = store.Table<(Text, Text), (), store.InMemory, FollowIndexes>
+
 // Only what members posted is stored. Links are worked out as they're read, so none can be stale.
 pub type State {
   pub stars: store.Table<Text, Star, store.InMemory, StarIndexes> = store.Table(),
   pub reports: Posts<Rhythm> = store.Table(),
   pub no_dips: Posts<Watch> = store.Table(),
-  pub follows: store.Table<(Text, Text), ()> = store.Table(),  // The key is a member and a star.
+  pub follows: Follows = store.Table(),
 }
 
 pub State is store.Tables
@@ -78,7 +87,16 @@ pub State is store.Tables
 pub const database = saved_state.Database<State>.new()
 
 // This is for an id that came from a stored row.
-pub fn State.star(self, id: Str) -> Star { @stars.get(id) else panic("a star is never removed") }
+pub fn State.star(self, id: Str) -> Star { @stars.get(id) else panic("no row outlasts its star") }
+
+pub fn State.remove_star(edit self, id: Str) {
+  // A new table won't compile until it's listed here.
+  State { stars: _, reports: _, no_dips: _, follows: _ } = self
+  @stars.remove(id)
+  posts.remove_all_on(edit @reports, id)
+  posts.remove_all_on(edit @no_dips, id)
+  for follow in @follows.all_with_key(it => it.star, id).keys() { @follows.remove(follow) }
+}
 
 // The library calls this as the member who is leaving.
 pub fn State.remove_member(edit self, edit tx: Tx, _member_id: Str) {
@@ -105,12 +123,24 @@ pub State is saved_state.Stored {
     // A new table won't compile until it's listed here.
     State { stars, reports, no_dips, follows } = after
 
-    stars_stay = stars.all_changes(before.stars, (_, old_star, new_star) => {
-      old_star is none or old_star?.name == new_star?.name
+    names_stay = stars.all_changes(before.stars, (_, old_star, new_star) => {
+      old_star is none or new_star is none or old_star?.name == new_star?.name
     })
 
-    kept_stars_stay = tx.keeps_rule("a star is never removed or renamed", stars_stay)
-    proved require kept_stars_stay
+    kept_names_stay = tx.keeps_rule("a star is never renamed", names_stay)
+    proved require kept_names_stay
+
+    keeper_removes = stars.all_changes(before.stars, (_, old_star, new_star) => {
+      new_star is not none or old_star?.keeper == tx.user_id
+    })
+
+    kept_keeper_removes = tx.keeps_rule("only its keeper can remove a star", keeper_removes)
+    proved require kept_keeper_removes
+
+    nothing_left =
+      stars.all_changes(before.stars, (id, _, _) => stars.has(id) or has_nothing_on(after, id))
+    kept_nothing_left = tx.keeps_rule("a removed star leaves no post or follow", nothing_left)
+    proved require kept_nothing_left
 
     // The one is the new star itself, so an index that missed it couldn't pass.
     names_are_new = stars.all_changes(before.stars, (_, old_star, new_star) => {
@@ -157,12 +187,28 @@ pub State is saved_state.Stored {
     kept_short_watches = tx.keeps_rule("a new watch is at most 200 days long", short_watches)
     proved require kept_short_watches
 
-    own_follows = follows.all_changes(before.follows, ((member, _), _, _) => member == tx.user_id)
-    kept_own_follows = tx.keeps_rule("a member can change only their own follows", own_follows)
+    own_follows = follows.all_changes(before.follows, ((member, star), _, _) => {
+      member == tx.user_id or (before.stars.has(star) and not stars.has(star))
+    })
+
+    kept_own_follows = tx.keeps_rule("another's follow goes only with its star", own_follows)
     proved require kept_own_follows
+
+    follows_known = follows.all_changes(before.follows, ((_, star), _, new_follow) => {
+      new_follow is none or stars.has(star)
+    })
+
+    kept_follows_known = tx.keeps_rule("a follow is of a star on the board", follows_known)
+    proved require kept_follows_known
 
     guard_quotas(before, after, edit tx)
   }
+}
+
+fn has_nothing_on(state: State, star: Str) -> Bool {
+  state.reports.count_by(it => it.star, star) == 0
+    and state.no_dips.count_by(it => it.star, star) == 0
+    and state.follows.count_by(it => it.star, star) == 0
 }
 
 fn are_changed_by_author<T: Copy + Owned + Equal>(

@@ -6,11 +6,14 @@ import ./samples { rhythm_of }
 
 // Returns whether the rules let `user_id` make this edit to `sample_state()`.
 fn is_allowed(user_id: Str, make_edit: fn(edit State)) -> Bool {
-  before = sample_state()
+  broken_rule(sample_state(), user_id, make_edit) is none
+}
+
+fn broken_rule(before: State, user_id: Str, make_edit: fn(edit State)) -> Text? {
   var after = copy before, tx = saved_state.fake_tx(user_id, Moment.epoch())
   make_edit(edit after)
   saved_state.run_rules(before, after, edit tx)
-  tx.broken_rule is none
+  (tx.broken_rule?.text()).map(line => copy Str(line))
 }
 
 fn sample_state() -> State {
@@ -101,8 +104,7 @@ test "stars that were saved under one name, or an invisible one, are kept and ca
   expect tx.broken_rule is none
 }
 
-test "a star is never removed or renamed" {
-  expect not is_allowed("ann", state => state.stars.remove("vega"))
+test "a star is never renamed" {
   expect not is_allowed("ann", state => {
     _ = state.stars.update("vega", it => { it.name = "x" })
   })
@@ -111,6 +113,54 @@ test "a star is never removed or renamed" {
 test "only its keeper can change a star that has one" {
   expect is_allowed("ann", state => add_star(edit state, "vega", "bo"))
   expect not is_allowed("bo", state => add_star(edit state, "vega", "bo"))
+}
+
+test "only its keeper can remove a star, so nobody can if it has none" {
+  var before = sample_state()
+  add_star(edit before, "deneb", "ann")
+  expect broken_rule(before, "ann", state => state.remove_star("deneb")) is none
+  expect broken_rule(before, "bo", state => state.remove_star("deneb")) is not none
+
+  _ = before.stars.update("deneb", it => { it.keeper = none })
+  expect broken_rule(before, each("ann", "bo", ""), state => state.remove_star("deneb"))
+    == "only its keeper can remove a star"
+}
+
+test "a removed star leaves no post or follow" {
+  expect is_allowed("ann", state => state.remove_star("vega"))
+
+  left = each("report", "no-dip", "follow")
+  expect not is_allowed("ann", state => {
+    state.stars.remove("vega")
+    if left != "report" { state.reports.remove("hers") }
+    if left != "no-dip" { state.no_dips.remove("hers") }
+    if left != "follow" { state.follows.remove(("ann", "vega")) }
+  })
+}
+
+test "a star's removal can't take another member's post with it" {
+  var reported = sample_state(), watched = sample_state()
+  reported.reports.put("his", report("bo", "vega"))
+  watched.no_dips.put("his", no_dip("bo"))
+  for before in [reported, watched] {
+    expect broken_rule(before, "ann", state => state.remove_star("vega"))
+      == "only its author can make or withdraw a post"
+  }
+}
+
+test "another member's follow goes with its own star, and not with another" {
+  var before = sample_state()
+  add_star(edit before, "deneb", "ann")
+  for star in ["vega", "deneb"] { before.follows.put(("bo", star), ()) }
+  expect broken_rule(before, "ann", state => state.remove_star("vega")) is none
+  expect broken_rule(before, "ann", state => {
+    state.remove_star("vega")
+    state.follows.remove(("bo", "deneb"))
+  }) == "another's follow goes only with its star"
+}
+
+test "a follow is of a star on the board" {
+  expect not is_allowed("bo", state => state.follows.put(("bo", "nothing"), ()))
 }
 
 test "a member keeps at most 2,000 stars" {
@@ -181,8 +231,14 @@ test "a star has at most 500 posts, and a member 50 on one star and 2,000 in all
 
 test "a member changes only their own follows, and has at most 2,000" {
   expect not is_allowed("bo", state => state.follows.remove(("ann", "vega")))
-  expect is_allowed("bo", state => for i in 0..2_000 { state.follows.put(("bo", "{i}"), ()) })
-  expect not is_allowed("bo", state => for i in 0..2_001 { state.follows.put(("bo", "{i}"), ()) })
+  expect not is_allowed("ann", state => state.follows.put(("bo", "vega"), ()))
+
+  var before = State {}
+  for i in 0..2_001 { add_star(edit before, "{i}", "ann") }
+  count = each(2_000, 2_001)
+  broken =
+    broken_rule(before, "bo", state => for i in 0..count { state.follows.put(("bo", "{i}"), ()) })
+  expect (broken is none) == (count == 2_000)
 }
 
 test "a member who leaves takes their posts and follows, and their stars stay" {
