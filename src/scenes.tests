@@ -36,6 +36,11 @@ pub fn add_star(
   post_star(client, name, ra, dec).text_at("id")
 }
 
+// These stars are all at TOI-270's position.
+pub fn add_toi(client: TestClient, name: Str) -> Text {
+  add_star(client, name, ra: 68.4155, dec: -51.9562)
+}
+
 pub fn post_report(client: TestClient, star: Str, reported: Rhythm) -> Reply {
   client.post("/stars/{star}/reports", json.encode(reported))
 }

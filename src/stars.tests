@@ -1,7 +1,7 @@
 import tasks
 import server/scenarios { TestClient, anonymous }
 import ./samples { rhythm_of }
-import ./scenes { add_no_dip, add_report, add_star, post_report, post_star, sign_up, with_server }
+import ./scenes { add_no_dip, add_report, add_toi, post_report, post_star, sign_up, with_server }
 
 with scenarios
 
@@ -109,10 +109,6 @@ test "a position is corrected by the star's keeper, or by a new one once they've
     expect bo.put("{path}/position", `{"ra":3,"dec":3}`).status() == 200
     expect cy.put("{path}/position", `{"ra":4,"dec":4}`).status() == 403
   })
-}
-
-fn add_toi(client: TestClient, name: Str) -> Text {
-  add_star(client, name, ra: 68.4155, dec: -51.9562)
 }
 
 test "a star is removed by its keeper alone, and is then unknown" {
