@@ -40,13 +40,14 @@ fn Scene.new(seed: Int) -> Scene {
     rng: random.new(seed),
   }
 
-  for name in ["Vega", "Deneb", "Altair", "Mira"] {
-    position = pick(edit scene.rng, places)
-    id = add_star(scene.members[0], name, position.ra, position.dec)
-    scene.board.stars.push(Star { id, name, position })
-  }
-
+  for name in ["Vega", "Deneb", "Altair", "Mira"] { scene.add_star(name) }
   scene
+}
+
+fn Scene.add_star(edit self, name: Str) {
+  position = pick(edit @rng, places)
+  id = add_star(@members[0], name, position.ra, position.dec)
+  @board.stars.push(Star { id, name, position })
 }
 
 fn Scene.take_step(edit self) {
@@ -54,7 +55,7 @@ fn Scene.take_step(edit self) {
 
   // The first star gets most of the posts, so that its threads are long.
   star = @board.stars[pick(edit @rng, [0, 0, 0, 1, 2, 3])].id
-  match @rng.below(24) {
+  match @rng.below(26) {
     0..=9 => @report(member, star)
     10..=12 => @report_no_dip(member, star)
     13..=14 => @withdraw(member)
@@ -62,6 +63,7 @@ fn Scene.take_step(edit self) {
     16..=20 => @follow(member, star)
     21 => @unfollow(member, star)
     22 => @leave_and_rejoin()
+    23..=24 => @remove_star(member)
     else => {
       power_loss()
       start([])
@@ -107,6 +109,15 @@ fn Scene.move_star(edit self) {
   edit star = @board.stars[@rng.below(@board.stars.size)]
   star.position = pick(edit @rng, places)
   expect @members[0].put("/stars/{star.id}/position", json.encode(star.position)).status() == 200
+}
+
+// Another star takes the name of one that's removed.
+fn Scene.remove_star(edit self, member: TestClient) {
+  star = pick(edit @rng, @board.stars)
+  is_keeper = member.name == @members[0].name
+  status = if is_keeper { @board.remove_star(star.id, member.name) } else { 403 }
+  expect member.delete("/stars/{star.id}").status() == status
+  if status == 204 { @add_star(star.name) }
 }
 
 fn Scene.follow(edit self, member: TestClient, star: Str) {
@@ -157,6 +168,7 @@ fn Scene.compare(edit self) {
   length = Days(pick(edit @rng, [1, 6, 60]))
   (span, query) =
     (Watch { start: on_day(day), end: on_day(day + length) }, dates(day, day + length))
+  expect read_pages<Star>(reader, "/stars", limit) == @board.stars.sorted_by(star => star.name[..])
   for member in @members {
     expect read_pages<Star>(member, "/follows", limit) == @board.followed_by(member.name)
     expect read_pages<Thread>(member, "/feed", limit) == @board.feed_of(member.name)
@@ -187,7 +199,7 @@ test "every reply about a drawn board is the model's" (seed: Int) {
   with_server(() => {
     var scene = Scene(seed)
     for _ in 0..3 {
-      for _ in 0..18 { scene.take_step() }
+      for _ in 0..20 { scene.take_step() }
       scene.compare()
     }
   })

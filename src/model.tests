@@ -64,6 +64,15 @@ pub data Board { stars: List<Star> = [], posts: List<Post> = [], follows: List<F
 // The searches go this many beats or periods from a dip, which is past any date that's drawn.
 const max_count = 100
 
+// Returns the status that the star's keeper gets.
+pub fn Board.remove_star(edit self, star: Str, keeper: Str) -> Int {
+  if @posts.any(post => post.star == star and post.author != keeper) { return 409 }
+  @stars.retain(each => each.id != star)
+  @posts.retain(post => post.star != star)
+  @follows.retain(follow => follow.star != star)
+  204
+}
+
 pub fn Board.reports_on(self, star: Star) -> List<Report> {
   @posts.filter_map(post => {
     :report(rhythm) = post.content else return none
