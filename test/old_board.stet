@@ -47,5 +47,11 @@ fn main() {
   // The long watch doesn't get in the way of a new one, and can be withdrawn.
   _ = member.post_json<Saved>("/stars/{deneb}/no-dips", `{"start":2460004,"end":2460006}`)
   _ = member.request("/no-dips/{watch.id}", web.Request { method: "DELETE" })
+
+  _ = member.request("/stars/{vega}", web.Request { method: "DELETE" })
+  if member.get_json<Page<Saved>>("/stars").items.map(star => star.id) != [deneb] {
+    panic("the wrong stars are left after a removal")
+  }
+
   stop(server)
 }
