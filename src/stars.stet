@@ -60,7 +60,7 @@ fn correct_position(
 ) -> Response {
   database.write(request, caller, (state, tx) => {
     star = error.found(state.stars.get(id))
-    if not star.may_be_corrected_by(tx.user_id) {
+    if not star.may_be_corrected_in(tx) {
       fail error.forbidden("only a star's keeper can correct it")
     }
 

@@ -149,6 +149,20 @@ test "a star whose keeper has left is removed only by one who has corrected it" 
   })
 }
 
+test "a star can be taken over as soon as its keeper has left, and stays with its new one" {
+  with_server(() => {
+    (ann, bob) = (sign_up("ann"), sign_up("bob"))
+    path = "/stars/{add_toi(ann, "TOI-207")}"
+    simulate(only: [], () => {
+      expect ann.delete("/me").status() == 204
+      expect bob.put("{path}/position", `{"ra":1,"dec":1}`).status() == 200
+    })
+
+    scenarios.wait(1m)
+    expect bob.delete(path).status() == 204
+  })
+}
+
 test "a star stays for as long as another member has a post on it" {
   with_server(() => {
     (ann, bob) = (sign_up("ann"), sign_up("bob"))

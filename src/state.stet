@@ -17,7 +17,11 @@ pub type StarName = Text
 // since other members post about it.
 pub data Star { name: StarName, position: Position, keeper: Text? }
 
-pub fn Star.may_be_corrected_by(self, member: Str) -> Bool { @keeper is none or @keeper == member }
+// A star still names a keeper who has just left, until `remove_member` has run.
+pub fn Star.may_be_corrected_in(self, tx: Tx) -> Bool {
+  keeper = @keeper else return true
+  keeper == tx.user_id or tx.members.get(keeper) is none
+}
 
 // Catalog names are spelled loosely, so "TIC 123" and "tic123" have the same key, however they were
 // typeset and whatever invisible character was pasted with them. Signs and dots count, since
@@ -154,9 +158,12 @@ pub State is saved_state.Stored {
     kept_names_are_new = tx.keeps_rule("a new star's name isn't another's", names_are_new)
     proved require kept_names_are_new
 
-    // This doesn't call the route's `may_be_corrected_by`, so a slip there can't change it too.
-    only_keeper =
-      stars.all_old_rows(before.stars, star => star.keeper is none or star.keeper == tx.user_id)
+    // This doesn't call the route's `may_be_corrected_in`, so a slip there can't change it too.
+    only_keeper = stars.all_old_rows(before.stars, star => match star.keeper {
+      none => true
+      some(keeper) => keeper == tx.user_id or tx.members.get(keeper) is none
+    })
+
     kept_only_keeper = tx.keeps_rule("only its keeper can change a star that has one", only_keeper)
     proved require kept_only_keeper
 

@@ -1,6 +1,7 @@
 // These tests break each rule in `State.rules` on purpose. The routes never do, so nothing else
 // would notice if a rule were weakened or removed.
 
+import server/members
 import ./posts { Post }
 import ./samples { rhythm_of }
 
@@ -112,7 +113,19 @@ test "a star is never renamed" {
 
 test "only its keeper can change a star that has one" {
   expect is_allowed("ann", state => add_star(edit state, "vega", "bo"))
-  expect not is_allowed("bo", state => add_star(edit state, "vega", "bo"))
+
+  var before = State {}, tx = saved_state.fake_tx("bo", Moment.epoch())
+  ann = members.add_account(edit tx, "ann", members.no_password(), database).to_member().id
+  has_left = each(false, true)
+  if has_left {
+    members.remove_account(edit tx, ann, members.allowed_by_app(), database)
+  }
+
+  add_star(edit before, "vega", ann)
+  var after = copy before
+  add_star(edit after, "vega", "bo")
+  saved_state.run_rules(before, after, edit tx)
+  expect (tx.broken_rule is none) == has_left
 }
 
 test "only its keeper can remove a star, so nobody can if it has none" {
