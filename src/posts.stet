@@ -39,11 +39,35 @@ pub fn withdraw_all<T: Copy + Owned>(edit posts: Posts<T>, tx: Tx) {
 }
 
 pub fn has_other_author<T: Copy + Owned>(posts: Posts<T>, star: Str, member: Str) -> Bool {
+  claim result == any id: Text {
+    posts.row(id) is some(post) and post.star == star and post.author != member
+  }
+
   posts.all_with_key(it => it.star, star).values().any(post => post.author != member)
 }
 
-pub fn remove_all_on<T: Copy + Owned>(edit posts: Posts<T>, star: Str) {
-  for id in posts.all_with_key(it => it.star, star).keys() { posts.remove(id) }
+pub spec fn are_all_but_on<T: Copy + Owned + Equal>(
+  left: Posts<T>,
+  all: Posts<T>,
+  star: Str,
+) -> Bool {
+  every id: Text {
+    left.row(id) == if all.row(id)?.star == star { none } else { all.row(id) }
+  }
+}
+
+pub fn remove_all_on<T: Copy + Owned + Equal>(edit posts: Posts<T>, star: Str) {
+  claim are_all_but_on(posts, old posts, star)
+  claim posts.count_by(it => it.star, star) == 0
+
+  ids = posts.all_with_key(it => it.star, star).keys()
+  for done, id in ids {
+    invariant every key: Text {
+      posts.row(key) == if ids[..done].has(key) { none } else { (old posts).row(key) }
+    }
+
+    posts.remove(id)
+  }
 }
 
 // A star's posts are compared in pairs whenever it's read, which is why they're limited. One

@@ -94,12 +94,39 @@ pub const database = saved_state.Database<State>.new()
 pub fn State.star(self, id: Str) -> Star { @stars.get(id) else panic("no row outlasts its star") }
 
 pub fn State.remove_star(edit self, id: Str) {
+  // The star goes with all that's on it, and nothing else changes.
+  claim @stars.row(id) is none and @stars.differs_only_at(old @stars, id)
+  claim posts.are_all_but_on(@reports, old @reports, id)
+  claim posts.are_all_but_on(@no_dips, old @no_dips, id)
+  claim are_all_but_of(@follows, old @follows, id)
+  claim has_nothing_on(self, id)
+
   // A new table won't compile until it's listed here.
   State { stars: _, reports: _, no_dips: _, follows: _ } = self
   @stars.remove(id)
   posts.remove_all_on(edit @reports, id)
   posts.remove_all_on(edit @no_dips, id)
-  for follow in @follows.all_with_key(it => it.star, id).keys() { @follows.remove(follow) }
+  remove_follows_of(edit @follows, id)
+}
+
+spec fn are_all_but_of(left: Follows, all: Follows, star: Str) -> Bool {
+  every key: (Text, Text) {
+    left.row(key) == if key.1 == star { none } else { all.row(key) }
+  }
+}
+
+fn remove_follows_of(edit follows: Follows, star: Str) {
+  claim are_all_but_of(follows, old follows, star)
+  claim follows.count_by(it => it.star, star) == 0
+
+  keys = follows.all_with_key(it => it.star, star).keys()
+  for done, follow in keys {
+    invariant every key: (Text, Text) {
+      follows.row(key) == if keys[..done].has(key) { none } else { (old follows).row(key) }
+    }
+
+    follows.remove(follow)
+  }
 }
 
 // The library calls this as the member who is leaving.
