@@ -42,6 +42,6 @@
 - An ephemeris' rhythm needn't keep to a report's limits. Its duration can be over half its period, and its dip's time can be outside the dates that a report may give.
 - An empty `start` or `end` is a bad one, and gets 400. They may be any distance apart.
 - A page of the forecast takes no more stars once those that it has looked at have 2,000 posts between them. An ephemeris whose `id` or thread changes while a list is being paged through may be missed or repeated in that pass.
-- A post can't be edited, only withdrawn. A member who leaves takes their posts and follows with them, and their stars stay. Leaving needs the password once a session is ten minutes old.
+- A post can't be edited, only withdrawn. A member who leaves takes their posts and follows with them, and their stars stay. The posts go a moment after the reply, and until then still stop a star's removal. Leaving needs the password once a session is ten minutes old.
 - A star has at most 500 reports. A member has at most 50 on one star, and 2,000 in all. No-dips have the same limits, counted apart. A member keeps at most 2,000 stars and follows at most 2,000. A request past a limit gets 409.
 - A write that's repeated within a day under the same `idempotency-key` header isn't saved again. It gets the first reply, or 409 `already_done` if that was over 2,000 bytes, as for a report with about 20 links.

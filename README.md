@@ -68,6 +68,8 @@ Periods, durations and uncertainties are in days, and times are full barycentric
 
 **Post three sigma as an uncertainty.** Each is taken as a hard bound, so one sigma misses many true links.
 
+A removal is one change to the store. With 200,000 followers it took 0.7 s, and with 400,000 it ran out of time, got 422 `over_cpu` and changed nothing.
+
 On a crowded part of the sky, a thread's flags cover only the nearest stars, and it has a `next_neighbor`. Pass that as `GET /threads/:id?from_neighbor=` for the same thread with the flags of the following ones.
 
 ## How reports are compared
@@ -130,13 +132,17 @@ This has a limit too: an ephemeris assumes one planet with a steady period, and 
 - A thread has a flag for exactly those in the batch on which a report agrees with one of its own. The flag names such a pair, and their link, and no star is flagged twice.
 
 **Members**
-- No route saves a post under another member's account or name, edits a post, removes someone else's, posts about an unknown star, or saves a new watch of more than 200 days. None changes another member's follows or a star that they keep, removes or renames a star, or adds one under a name that's taken. These rules are also checked on every write.
+- No route saves a post under another member's account or name, edits a post, removes someone else's, posts about an unknown star, or saves a new watch of more than 200 days. None changes a star that another member keeps, renames one, adds one under a name that's taken, or saves a follow of an unknown one. None changes another member's follows, except of a star that it removes. These rules are also checked on every write.
 - A member's feed doesn't depend on what anyone else follows.
 
-The proofs trust the server library's store and sign-in. Apart from the rules on writes, they stop at the functions that build a report, a thread, its ephemerides or the feed, and say nothing of a request that panics or runs out of time.
+**Removing a star**
+- No route removes a star unless the caller is its keeper, or leaves a post or a follow on a star that it removes. These two are also checked on every write.
+- The function that removes a star takes its reports, no-dips and follows, and leaves every other star, post and follow as it was.
+
+The proofs trust the server library's store and sign-in. Apart from the rules on writes, they stop at the functions that build a report, a thread, its ephemerides or the feed, or that remove a star, and say nothing of a request that panics or runs out of time.
 
 ## What's only tested
-src/board.tests draws small boards, with withdrawals, members who leave and power failures, and compares the replies with those of a plain model. It and the other tests cover:
+src/board.tests draws small boards, with withdrawals, removed stars, members who leave and power failures, and compares the replies with those of a plain model. It and the other tests cover:
 - That a route saves what was sent, calls those functions for the right star and member, and sends their answers as JSON and in pages.
 - Which threads the feed has, and their order. That no other route gives away what a member follows.
 - That ephemerides are made from the right thread and no-dips, which report starts each, and the order in which the rest are tried. That a rhythm is centered, and no wider than it has to be.
@@ -144,7 +150,9 @@ src/board.tests draws small boards, with withdrawals, members who leave and powe
 - Distances on the sky, and that near stars are near in declination. The distance that a flag shows.
 - The choices that NOTES.md makes among true answers: the order of a thread's later reports, a tie between a ratio and its inverse, and the pair that a flag names. That the window shown is the first one covered.
 - Which spellings count as one star's name, and which names a new member may have.
-- That an older board opens, with its members' names and its long watches. test/old_board.stet runs the server on one.
+- That a keeper's removal is accepted when nobody else has a post on the star, that it's whole or not at all in a crash, and that its reply doesn't give away a follower.
+- That a removed star is in no list or flag, that lists go on from its `next`, and that its name is free. test/limits.stet checks the room that it gives back.
+- That an older board opens, with its members' names and its long watches, and that its stars can be removed. test/old_board.stet runs the server on one.
 - That accepted posts survive crashes and power failures, and accepted reports disk faults too.
 
 Quotas, the ranges of numbers and that a watch is over are checked at run time. NOTES.md lists them.
