@@ -103,7 +103,7 @@ This has a limit too: an ephemeris assumes one planet with a steady period, and 
 
 ## What's proved
 **Links**
-- Comparing two reports gives a link exactly when they agree. So two honest reports of one planet, at such a ratio, always get one.
+- Comparing two reports gives a link exactly when they agree. So a report of a planet's true period is always linked to another at 1, 2, 3 or 4 times that period, if both are right within their uncertainties. Two that both double the period may not be, since they can have timed alternate dips.
 - No simpler ratio than the link's fits, it's marked ambiguous exactly when more than one whole number fits the timing, and both sides get the same link. A duration never changes it.
 - A report shows a link to every other report on its star that agrees with it, and to no others. The ratio is written with its own period first.
 
@@ -122,24 +122,28 @@ This has a limit too: an ephemeris assumes one planet with a steady period, and 
 
 **Ephemerides**, given a thread's reports and its star's no-dips
 - Each report that isn't ruled out is in exactly one of the thread's ephemerides, and they have no others.
-- A report that's tried joins exactly when it fits with those already in at just one number of periods. So some planet fits all of an ephemeris' reports.
-- Every such planet fits the ephemeris' rhythm, whose duration is the longest of the reports'. If its dip is no longer than that, it dips wholly inside each of the windows.
-- An ephemeris is ruled out exactly when a no-dip covered one of its own windows whole, and names the first such no-dip. Otherwise it lists the first 20 windows between the dates, or all of them if there are fewer.
+- Some planet fits all of an ephemeris' reports, and every such planet fits its rhythm.
+- Its duration is the longest of the reports'. If such a planet's dip is no longer than that, it dips wholly inside each of the windows.
+- The check for joining passes a report exactly when it fits with those already in, at just one number of periods. That every report gets this check, and so that reports are combined whenever they should be, is only tested.
+- An ephemeris is ruled out exactly when a no-dip covered one of its own windows whole, and names the first such no-dip. Otherwise it lists the first 20 windows that lie wholly between the dates, or all of them if there are fewer.
 
 **Stray light**
-- The search for a star's neighbors finds every one with a report that a look at all the stars would, nearest first. This takes the distances as given, and that stars within 150 arcseconds are as close in declination.
-- A thread is compared with a batch of up to 200 of them, and takes no more once they have 2,000 reports. It stops early only then, and says where the next batch starts, so none is skipped.
+- The search for a star's neighbors finds every nearby star that has a report, nearest first. What counts as nearby is only tested.
+- A thread is compared with a batch of them, which ends at 200 stars or once they have 2,000 reports. If more remain, it says where the next batch starts. So none is skipped, unless the neighbors change between your requests.
 - A thread has a flag for exactly those in the batch on which a report agrees with one of its own. The flag names such a pair, and their link, and no star is flagged twice.
 
 **Members**
-- No route saves a post under another member's account or name, edits a post, removes someone else's, posts about an unknown star, or saves a new watch of more than 200 days. None changes a star that another member keeps, renames one, adds one under a name that's taken, or saves a follow of an unknown one. None changes another member's follows, except of a star that it removes. These rules are also checked on every write.
+- Nobody can post under another member's account or name, withdraw another's post, or edit any post.
+- Nobody can change a star that another member keeps, rename a star, or add one under a name that's taken.
+- Nobody can change another member's follows, except by removing the star that they follow.
+- A new post or follow is of a star on the board, and a new watch is at most 200 days long.
 - A member's feed doesn't depend on what anyone else follows.
 
 **Removing a star**
-- No route removes a star unless the caller is its keeper, or leaves a post or a follow on a star that it removes. These two are also checked on every write.
+- Only a star's keeper can remove it, and no post or follow is then left on it.
 - The function that removes a star takes its reports, no-dips and follows, and leaves every other star, post and follow as it was.
 
-The proofs trust the server library's store and sign-in. Apart from the rules on writes, they stop at the functions that build a report, a thread, its ephemerides or the feed, or that remove a star, and say nothing of a request that panics or runs out of time.
+The rules on what a write may do are proved for every route, and also checked on every write. The other proofs stop at the functions that build a report, a thread, its ephemerides or the feed, or that remove a star. All of them trust the server library's store and sign-in, and say nothing of a request that panics or runs out of time.
 
 ## What's only tested
 src/board.tests draws small boards, with withdrawals, removed stars, members who leave and power failures, and compares the replies with those of a plain model. It and the other tests cover:
@@ -147,9 +151,10 @@ src/board.tests draws small boards, with withdrawals, removed stars, members who
 - Which threads the feed has, and their order. That no other route gives away what a member follows.
 - That ephemerides are made from the right thread and no-dips, which report starts each, and the order in which the rest are tried. That a rhythm is centered, and no wider than it has to be.
 - Which ephemerides the forecast has, the order of both lists, and that the forecast's pages miss and repeat nothing. test/run.stet reads one of 2,000 stars to its end.
-- Distances on the sky, and that near stars are near in declination. The distance that a flag shows.
+- Distances on the sky, the cut at 150 arcseconds, and that the band of declination that's searched holds every star that near. The distance that a flag shows.
 - The choices that NOTES.md makes among true answers: the order of a thread's later reports, a tie between a ratio and its inverse, and the pair that a flag names. That the window shown is the first one covered.
 - Which spellings count as one star's name, and which names a new member may have.
+- Who a star's keeper is: the member who added it, or the first to correct it after its keeper left.
 - That a keeper's removal is accepted when nobody else has a post on the star, that it's whole or not at all in a crash, and that its reply doesn't give away a follower.
 - That a removed star is in no list or flag, that lists go on from its `next`, and that its name is free. test/limits.stet checks the room that it gives back.
 - That an older board opens, with its members' names and its long watches, and that its stars can be removed. test/old_board.stet runs the server on one.
