@@ -1,7 +1,7 @@
 # Notes
 
 ## Open questions
-- **May a keeper remove a star that other members have posted on?** Not today: that gets 409 `others_posted` until they've withdrawn their reports and no-dips, or left. The ticket has a star's posts go with it, but that would let a keeper withdraw what someone else posted, against rule 6, which the ticket doesn't name. So one post by another member keeps a mistaken star on the board. To allow it, rule 6 needs an exception.
+None.
 
 ## Rules that must always hold
 1. My report is linked to another only when both period and timing agree within our stated uncertainties. If they do agree, on one star, we're linked.
@@ -24,7 +24,7 @@
 - A member's name takes up to 64 bytes, is unique apart from case, and can't be "." or "..". Members who joined with characters that are no longer allowed keep their names, and can log in and post. A name that only looks like another is allowed, as "Ian" is beside "lan".
 - A star's name takes up to 100 bytes, and is unique apart from case, spaces of any kind, invisible characters, the kind of dash or minus, and raised, wide or styled forms such as "¹". It needs a visible character. Letters of different scripts stay different, even if they look alike. Two catalog names for one star count as two nearby stars. So do two spellings of one name that an older board holds, and a search finds both.
 - The member who adds a star is its keeper, and only they can correct its position or remove it. Once they've left, nobody can remove it until the next member to correct it becomes its keeper. Nothing limits the number of stars on the board.
-- A removed star's posts and follows go with it, and count toward nobody's limits. Its followers aren't told, and `DELETE /follows/:id` gets 204 for it, as for any unknown star. Its name is free, and a star that takes it starts afresh.
+- A keeper can't remove a star while another member has a post on it, since that would break rule 6. A removed star's posts and follows go with it, and count toward nobody's limits. Its followers aren't told, and `DELETE /follows/:id` gets 204 for it, as for any unknown star. Its name is free, and a star that takes it starts afresh.
 - A list goes on from its `next` even if that star has been removed, but the removed star's own lists get 404.
 - A period is above 0 and at most 100,000 days, and its uncertainty is less than it. A dip's uncertainty is at most 100,000 days. Either may be 0.
 - A Julian date is from 2,400,000 to 2,500,000, so a shortened one such as BTJD is refused. A tenth decimal place is refused, and not rounded.
