@@ -4,7 +4,8 @@ import ./posts { Post }
 import ./rhythm { Days, Period }
 import ./samples { bad_dates, on_day, rhythm_of, two_periods }
 import ./scenes {
-  add_no_dip, add_reports, add_star, dates, get_ephemerides, sign_up, window, with_server,
+  add_followed_star, add_no_dip, add_reports, add_star, dates, get_ephemerides, sign_up, window,
+  with_server,
 }
 import ./sky { Position }
 import ./state { Star }
@@ -36,6 +37,46 @@ test "a follower is told when to watch, and seeing no dip then rules out just th
     _ = bob.delete("/no-dips/{night}")
     expect forecast_of(bob, 1399, 1422).map(each => (each.id, each.windows.map(it => it.cycle)))
       == [(ids[0], [40, 41, 42]), (ids[2], [70, 71])]
+  })
+}
+
+// Returns what the forecast has for a member who follows one thread, whose own list has to agree.
+fn planned(client: TestClient, thread: Str, start: Days, end: Days) -> List<Ephemeris> {
+  listed = get_ephemerides(client, "/threads/{thread}/ephemerides?{dates(start, end)}")
+  expect forecast_of(client, start, end) == listed.filter(each => not each.windows.is_empty())
+  forecast_of(client, start, end)
+}
+
+const short_dip = rhythm_of((10, 0.001), (0, 0.01), duration: 0.1)
+
+test "a night has the whole of each window whose middle it holds" with scenarios {
+  with_server(() => {
+    ann = sign_up("ann")
+    star = add_followed_star(ann, "Vega")
+    id = add_reports(ann, star, [short_dip])[0]
+    _ = add_no_dip(ann, star, 1409.8, 1410.25)  // This misses 90 seconds, so it rules nothing out.
+
+    nights: List<(Days, Days)> = [(1409.8, 1410.25), (1410, 1410.3), (1409.7, 1410)]
+    for (start, end) in nights {
+      expect planned(ann, id, start, end).map(each => (each.reports, each.windows))
+        == [([id], [window(141, 1409.799, 1410.201)])]
+    }
+
+    expect planned(ann, id, 1409.799, 1410.201)[0].windows == [window(141, 1409.799, 1410.201)]
+    expect planned(ann, id, 1410.000000001, 1410.3).is_empty()
+    expect planned(ann, id, 1409.7, 1409.999999999).is_empty()
+  })
+}
+
+test "another member's vague report with a long dip leaves a night's window in the forecast"
+    with scenarios {
+  with_server(() => {
+    ann = sign_up("ann")
+    star = add_followed_star(ann, "Vega")
+    hers = add_reports(ann, star, [short_dip])[0]
+    his = add_reports(sign_up("bob"), star, [rhythm_of((10, 1), (0, 1), duration: 5)])[0]
+    expect planned(ann, hers, 1409.75, 1410.25).map(each => (each.reports, each.windows))
+      == [([hers, his], [window(141, 1407.349, 1412.651)])]
   })
 }
 

@@ -36,6 +36,12 @@ pub fn add_star(
   post_star(client, name, ra, dec).text_at("id")
 }
 
+pub fn add_followed_star(client: TestClient, name: Str) -> Text {
+  star = add_star(client, name)
+  expect client.put("/follows/{star}", "").status() == 204
+  star
+}
+
 // These stars are all at TOI-270's position.
 pub fn add_toi(client: TestClient, name: Str) -> Text {
   add_star(client, name, ra: 68.4155, dec: -51.9562)
