@@ -57,9 +57,7 @@ pub proof fn no_window_misses_the_planet(
   require combined.is_sound() and shown.shows(combined, no_dips, span)
   require ephemeris.fits_all(real, combined.reports)
   claim every window in shown.windows { real.dips_inside(window, shown.rhythm.duration) } by {
-    if span is some(watch) {
-      planet.each_window_holds_a_dip(real, shown.rhythm, watch, window)
-    }
+    planet.each_window_holds_a_dip(real, shown.rhythm, window)
   }
 }
 

@@ -247,7 +247,7 @@ pub fn ephemerides(thread: Thread, no_dips: [NoDip], span: Watch?) -> List<Ephem
     thread.reports.filter(report => report.ruled_out is none).sorted_by(report => report.id[..])
   combine(standing.map(report => (report.id, report.rhythm))).map(((reports, rhythm)) => {
     ruled_out = no_dips.filter_map(no_dip => ruling(no_dip, rhythm)).first()
-    due = if ruled_out is none and span is some(watch) { windows(watch, rhythm) } else { [] }
+    due = if ruled_out is none and span is some(watch) { due_windows(watch, rhythm) } else { [] }
     Ephemeris {
       id: reports[0],
       star: thread.star,
@@ -290,21 +290,29 @@ fn as_predicted(rhythm: Rhythm) -> Prediction {
 }
 
 fn ruling(no_dip: NoDip, rhythm: Prediction) -> RuledOut? {
-  RuledOut { by: no_dip.id, window: try windows(no_dip.watch, rhythm).first() }
+  all = windows(rhythm)
+  RuledOut { by: no_dip.id, window: try all.first_where(window => is_inside(window, no_dip.watch)) }
 }
 
-fn windows(watch: Watch, rhythm: Prediction) -> List<Window> {
+fn due_windows(span: Watch, rhythm: Prediction) -> List<Window> {
+  windows(rhythm).filter(window => span.start * 2 <= window.start + window.end <= span.end * 2)
+}
+
+fn is_inside(window: Window, watch: Watch) -> Bool {
+  watch.start <= window.start and window.end <= watch.end
+}
+
+fn windows(rhythm: Prediction) -> List<Window> {
   length = rhythm.duration?.units else 0
   half_dip = Days.units(length - length / 2)
-  var inside = List<Window>()
+  var all = List<Window>()
   for cycle in -max_count..=max_count {
     due = rhythm.dip_time + rhythm.period * cycle
     margin = rhythm.dip_time_uncertainty + rhythm.period_uncertainty * cycle.abs() + half_dip
-    window = Window { cycle, start: due - margin, end: due + margin }
-    if watch.start <= window.start and window.end <= watch.end { inside.push(window) }
+    all.push(Window { cycle, start: due - margin, end: due + margin })
   }
 
-  inside
+  all
 }
 
 fn links(report: Report, others: [Report]) -> List<Link> {

@@ -1,7 +1,7 @@
 // What it means for a planet to fit a rhythm. Only claims use this.
 import ./fraction { is_within, Rational }
 import ./rhythm { Period, Prediction }
-import ./watch { Watch, Window }
+import ./watch { Window }
 
 // It dips at `epoch`, and every `period` before and after. Both are in billionths of a day, times
 // `parts`, so they can be any fractions.
@@ -58,13 +58,8 @@ pub spec fn Planet.dips_inside(self, window: Window, duration: Period?) -> Bool 
   }
 }
 
-pub proof fn each_window_holds_a_dip(
-  planet: Planet,
-  rhythm: Prediction,
-  watch: Watch,
-  window: Window,
-) {
-  require planet.fits(rhythm) and watch.covers_window(rhythm, window)
+pub proof fn each_window_holds_a_dip(planet: Planet, rhythm: Prediction, window: Window) {
+  require planet.fits(rhythm) and window.is_of(rhythm)
   claim planet.dips_inside(window, rhythm.duration)
 
   drift = window.cycle * (planet.period - rhythm.period.units * planet.parts)

@@ -40,19 +40,27 @@ pub spec fn Watch.rules_out(self, rhythm: Prediction) -> Bool {
   any cycle: Int { @covers(rhythm, cycle) }
 }
 
-pub spec fn Watch.covers_window(self, rhythm: Prediction, window: Window) -> Bool {
-  @covers(rhythm, window.cycle)
-    and window.start.units == predicted(rhythm, window.cycle) - margin(rhythm, window.cycle)
-    and window.end.units == predicted(rhythm, window.cycle) + margin(rhythm, window.cycle)
+pub spec fn Window.is_of(self, rhythm: Prediction) -> Bool {
+  @start.units == predicted(rhythm, @cycle) - margin(rhythm, @cycle)
+    and @end.units == predicted(rhythm, @cycle) + margin(rhythm, @cycle)
 }
 
-// The windows are the first that it covers, in order, and stop short of the limit only at the last.
+pub spec fn Watch.covers_window(self, rhythm: Prediction, window: Window) -> Bool {
+  @covers(rhythm, window.cycle) and window.is_of(rhythm)
+}
+
+// The window's middle is between the dates. Its width has no say in this.
+spec fn Watch.is_due(self, rhythm: Prediction, cycle: Int) -> Bool {
+  @start.units <= predicted(rhythm, cycle) <= @end.units
+}
+
+// The windows are the first that are due, in order, and stop short of the limit only at the last.
 pub spec fn Watch.begins_with(self, rhythm: Prediction, windows: [Window], limit: Size) -> Bool {
   windows.size <= limit
-    and (every window in windows { @covers_window(rhythm, window) })
+    and (every window in windows { @is_due(rhythm, window.cycle) and window.is_of(rhythm) })
     and (every at in 0..windows.size { windows[at].cycle == windows[0].cycle + at })
     and every cycle: Int {
-      if @covers(rhythm, cycle) {
+      if @is_due(rhythm, cycle) {
         (windows.is_empty() or windows[0].cycle <= cycle)
           and (windows.size == limit or (windows.last() is some(last) and cycle <= last.cycle))
       }
