@@ -59,10 +59,10 @@ All but `/join`, `/login` and `/healthz` need a member's token.
 | `DELETE /reports/:id`, `DELETE /no-dips/:id` | Withdraws your own post |
 | `GET /stars/:id/threads` | Lists a star's threads, each with its `reports`, `no_dips`, `possibly_same_signal` and `possible_stray_light` |
 | `GET /threads/:id` | Shows the thread that the report with this id is in |
-| `GET /threads/:id/ephemerides?start=&end=` | Lists that thread's ephemerides, with their `windows` between the two dates. Give both dates or neither |
+| `GET /threads/:id/ephemerides?start=&end=` | Lists that thread's ephemerides, with their `windows` for the two dates. Give both dates or neither |
 | `PUT /follows/:id`, `DELETE /follows/:id`, `GET /follows` | Follows a star, stops, or lists those that you follow |
 | `GET /feed` | Lists the threads of the stars that you follow |
-| `GET /forecast?start=&end=` | Lists the ephemerides of those stars that have a window between the two dates |
+| `GET /forecast?start=&end=` | Lists the ephemerides of those stars that have a window whose middle is between the two dates |
 
 Periods, durations and uncertainties are in days, and times are full barycentric Julian dates. A number has at most nine decimal places. A list has `items` and `next`. Pass that as `?from=` for the following page, and `?limit=` for up to 50 items in place of 20. A page of the forecast may be short, or empty, and still have a `next`.
 
@@ -95,11 +95,13 @@ An **ephemeris** combines reports of one period, from those of a thread that are
 An ephemeris has its `star`, its `thread`'s id, its `reports`' ids in order of joining, and:
 - `rhythm`, which covers the periods that fit, and the times that fit for the latest of the reports' dips. Each is the middle of its range, rounded up to nine places, with the least uncertainty that then covers the range. Its `duration` is the longest that any of them gives.
 - `ruled_out`, as a report with that rhythm would have it. This changes nothing in the thread or its reports.
-- `windows`, the first 20 that lie wholly between `start` and `end`, inclusive. It's empty if the ephemeris is ruled out, or there are no dates.
+- `windows`, the first 20 whose middle, `dip_time + cycle × period`, is between `start` and `end`, inclusive. A window isn't cut to the dates, and `is_partial` says whether some of it lies outside them. The list is empty if the ephemeris is ruled out, or there are no dates.
 
 They're listed by star as `/follows` is, then by thread, then by `id`, oldest first.
 
-This has a limit too: an ephemeris assumes one planet with a steady period, and reports at other ratios don't narrow it.
+This has limits too:
+- An ephemeris assumes one planet with a steady period, and reports at other ratios don't narrow it.
+- A window whose middle is outside the dates isn't listed, even if some of it is inside them. Watching part of a window rules nothing out.
 
 ## What's proved
 **Links**
@@ -125,7 +127,7 @@ This has a limit too: an ephemeris assumes one planet with a steady period, and 
 - Some planet fits all of an ephemeris' reports, and every such planet fits its rhythm.
 - Its duration is the longest of the reports'. If such a planet's dip is no longer than that, it dips wholly inside each of the windows.
 - The check for joining passes a report exactly when it fits with those already in, at just one number of periods. That every report gets this check, and so that reports are combined whenever they should be, is only tested.
-- An ephemeris is ruled out exactly when a no-dip covered one of its own windows whole, and names the first such no-dip. Otherwise it lists the first 20 windows that lie wholly between the dates, or all of them if there are fewer.
+- An ephemeris is ruled out exactly when a no-dip covered one of its own windows whole, and names the first such no-dip. Otherwise it lists the first 20 windows whose middles are between the dates, or all of them if there are fewer. Each is uncut, and is marked partial exactly when some of it lies outside the dates.
 
 **Stray light**
 - The search for a star's neighbors finds every nearby star that has a report, nearest first. What counts as nearby is only tested.

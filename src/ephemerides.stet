@@ -13,7 +13,7 @@ import ./signals { Report }
 import ./stars { StarView }
 import ./state { database, State }
 import ./threads { RuledOut }
-import ./watch { Watch, Window }
+import ./watch { DueWindow, Watch }
 
 pub fn add_routes(edit router: http.Router<Text>) {
   router.read("GET /threads/:id/ephemerides", list)
@@ -27,7 +27,7 @@ pub data EphemerisView {
   reports: List<Text>,
   rhythm: Prediction,
   ruled_out: RuledOut?,
-  windows: List<Window>,
+  windows: List<DueWindow>,
 }
 
 pub EphemerisView is Json
@@ -56,8 +56,8 @@ pub proof fn no_window_misses_the_planet(
 ) {
   require combined.is_sound() and shown.shows(combined, no_dips, span)
   require ephemeris.fits_all(real, combined.reports)
-  claim every window in shown.windows { real.dips_inside(window, shown.rhythm.duration) } by {
-    planet.each_window_holds_a_dip(real, shown.rhythm, window)
+  claim every due in shown.windows { real.dips_inside(due.window(), shown.rhythm.duration) } by {
+    planet.each_window_holds_a_dip(real, shown.rhythm, due.window())
   }
 }
 
@@ -150,7 +150,7 @@ fn EphemerisView.new(
     rhythm: combined.rhythm,
     ruled_out,
     windows: if ruled_out is none and span is some(watch) {
-      watch.covered_windows(combined.rhythm, max_windows)
+      watch.due_windows(combined.rhythm, max_windows)
     } else {
       []
     },

@@ -2,7 +2,7 @@ import server/scenarios { TestClient, anonymous }
 import ./model
 import ./samples { bad_dates, rhythm_of, two_periods }
 import ./scenes {
-  add_no_dip, add_reports, add_star, dates, get_ephemerides, sign_up, window, with_server,
+  add_no_dip, add_reports, add_star, dates, get_ephemerides, partial, sign_up, whole, with_server,
 }
 
 with scenarios
@@ -23,8 +23,13 @@ test "reports of one period are combined, and double the period stands apart" {
 
     expect both[0].rhythm
       == rhythm_of((10.0005, 0.0002), (1000.05, 0.01), duration: 0.1).prediction()
-    expect both[0].windows == [window(40, 1400.002, 1400.138), window(41, 1410.0023, 1410.1387)]
-    expect both[1].rhythm == two_periods[2].prediction() and both[1].windows.is_empty()
+    expect both[0].windows == [
+      whole(40, 1400.002, 1400.138),
+      whole(41, 1410.0023, 1410.1387),
+      partial(42, 1420.0026, 1420.1394),
+    ]
+    expect both[1].rhythm == two_periods[2].prediction()
+    expect both[1].windows == [partial(70, 1399.64, 1400.36), partial(71, 1419.635, 1420.365)]
     expect of_thread(ann, ids[2], dates(1400, 1420.1)) == both
 
     last = ann.get("/threads/{ids[0]}/ephemerides?limit=1&from={ids[0]}")

@@ -1,4 +1,4 @@
-// The route for the ephemerides of a member's stars that have a window at a given time.
+// The route for the ephemerides of a member's stars that have a dip due between two dates.
 import server/http { Request, SignedIn }
 import server/verbs { Verbs }
 import ./ephemerides { EphemerisView }

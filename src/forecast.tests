@@ -4,8 +4,8 @@ import ./posts { Post }
 import ./rhythm { Days, Period }
 import ./samples { bad_dates, on_day, rhythm_of, two_periods }
 import ./scenes {
-  add_followed_star, add_no_dip, add_reports, add_star, dates, get_ephemerides, sign_up, window,
-  with_server,
+  add_followed_star, add_no_dip, add_reports, add_star, dates, get_ephemerides, partial, sign_up,
+  whole, window, with_server,
 }
 import ./sky { Position }
 import ./state { Star }
@@ -21,18 +21,19 @@ test "a follower is told when to watch, and seeing no dip then rules out just th
     star = add_star(ann, "Vega")
     ids = add_reports(ann, star, two_periods)
     _ = bob.put("/follows/{star}", "")
-    (due, thread) = (window(41, 1410.0023, 1410.1387), bob.get("/threads/{ids[0]}").body)
+    thread = bob.get("/threads/{ids[0]}").body
     expect forecast_of(bob, 1410, 1410.2).map(each => (each.reports, each.windows))
-      == [([ids[0], ids[1]], [due])]
+      == [([ids[0], ids[1]], [whole(41, 1410.0023, 1410.1387)])]
     expect forecast_of(ann, 1410, 1410.2).is_empty()
 
     night = add_no_dip(bob, star, 1410, 1410.2)
     missed = get_ephemerides(bob, "/threads/{ids[0]}/ephemerides?{dates(1399, 1422)}")[0]
-    expect missed.ruled_out == model.RuledOut { by: night, window: due }
+    expect missed.ruled_out
+        == model.RuledOut { by: night, window: window(41, 1410.0023, 1410.1387) }
       and missed.windows.is_empty()
     expect bob.get("/threads/{ids[0]}").body == thread
     expect forecast_of(bob, 1399, 1422).map(each => (each.id, each.windows))
-      == [(ids[2], [window(70, 1399.64, 1400.36), window(71, 1419.635, 1420.365)])]
+      == [(ids[2], [whole(70, 1399.64, 1400.36), whole(71, 1419.635, 1420.365)])]
 
     _ = bob.delete("/no-dips/{night}")
     expect forecast_of(bob, 1399, 1422).map(each => (each.id, each.windows.map(it => it.cycle)))
@@ -59,10 +60,10 @@ test "a night has the whole of each window whose middle it holds" with scenarios
     nights: List<(Days, Days)> = [(1409.8, 1410.25), (1410, 1410.3), (1409.7, 1410)]
     for (start, end) in nights {
       expect planned(ann, id, start, end).map(each => (each.reports, each.windows))
-        == [([id], [window(141, 1409.799, 1410.201)])]
+        == [([id], [partial(141, 1409.799, 1410.201)])]
     }
 
-    expect planned(ann, id, 1409.799, 1410.201)[0].windows == [window(141, 1409.799, 1410.201)]
+    expect planned(ann, id, 1409.799, 1410.201)[0].windows == [whole(141, 1409.799, 1410.201)]
     expect planned(ann, id, 1410.000000001, 1410.3).is_empty()
     expect planned(ann, id, 1409.7, 1409.999999999).is_empty()
   })
@@ -76,7 +77,7 @@ test "another member's vague report with a long dip leaves a night's window in t
     hers = add_reports(ann, star, [short_dip])[0]
     his = add_reports(sign_up("bob"), star, [rhythm_of((10, 1), (0, 1), duration: 5)])[0]
     expect planned(ann, hers, 1409.75, 1410.25).map(each => (each.reports, each.windows))
-      == [([hers, his], [window(141, 1407.349, 1412.651)])]
+      == [([hers, his], [partial(141, 1407.349, 1412.651)])]
   })
 }
 

@@ -12,6 +12,7 @@ pub data Star is Json { id: Text, name: Text, position: Position }
 pub data NoDip is Json { id: Text, author: Text, posted_at: Moment, watch: Watch }
 pub data Link { report: Text, ratio: Text, is_timing_ambiguous: Bool }
 pub data Window { cycle: Int, start: Days, end: Days }
+pub data DueWindow { cycle: Int, start: Days, end: Days, is_partial: Bool }
 pub data RuledOut { by: Text, window: Window }
 pub data Pointer { thread: Text, report: Text, link: Link }
 pub data Flag { star: Star, arcseconds: F64, report: Text, link: Link }
@@ -50,7 +51,7 @@ pub data Ephemeris is Json {
   reports: List<Text>,
   rhythm: Prediction,
   ruled_out: RuledOut?,
-  windows: List<Window>,
+  windows: List<DueWindow>,
 }
 
 pub type Content = report(Rhythm) | no_dip(Watch)
@@ -294,8 +295,12 @@ fn ruling(no_dip: NoDip, rhythm: Prediction) -> RuledOut? {
   RuledOut { by: no_dip.id, window: try all.first_where(window => is_inside(window, no_dip.watch)) }
 }
 
-fn due_windows(span: Watch, rhythm: Prediction) -> List<Window> {
-  windows(rhythm).filter(window => span.start * 2 <= window.start + window.end <= span.end * 2)
+fn due_windows(span: Watch, rhythm: Prediction) -> List<DueWindow> {
+  windows(rhythm).filter_map(window => {
+    Window { cycle, start, end } = window
+    if not (span.start * 2 <= start + end <= span.end * 2) { return none }
+    DueWindow { cycle, start, end, is_partial: not is_inside(window, span) }
+  })
 }
 
 fn is_inside(window: Window, watch: Watch) -> Bool {

@@ -5,7 +5,7 @@ import server/two_worlds
 import ./samples { rhythm_of }
 import ./scenes {
   add_no_dip, add_report, add_star, add_toi, dates, get_ephemerides, post_report, post_star,
-  sign_up, window, with_server,
+  sign_up, whole, with_server,
 }
 
 with scenarios
@@ -88,7 +88,7 @@ test "a forecast goes on from a star that was removed" {
 
     for star in stars[..2] { remove(ann, star) }
     expect get_ephemerides(bob, rest).map(each => (each.star.id, each.windows))
-      == [(stars[2], [window(141, 1409.849, 1410.151)])]
+      == [(stars[2], [whole(141, 1409.849, 1410.151)])]
     expect bob.get(rest).json_at("next") == "null"
     expect list(bob, "/follows", "name") == ["Z"] and list(bob, "/feed", "star.name") == ["Z"]
   })

@@ -2,7 +2,7 @@
 import json { Json }
 import server/scenarios { Reply, TestClient, anonymous, as_user }
 import ./main
-import ./model { Ephemeris, Window }
+import ./model { DueWindow, Ephemeris, Window }
 import ./rhythm { Days, Period, Rhythm }
 import ./samples { on_day, rhythm_of }
 import ./sky { Declination, Position, RightAscension }
@@ -69,6 +69,14 @@ pub fn dates(start: Days, end: Days) -> Text { "start={on_day(start)}&end={on_da
 
 pub fn window(cycle: Int, start: Days, end: Days) -> Window {
   Window { cycle, start: on_day(start), end: on_day(end) }
+}
+
+pub fn whole(cycle: Int, start: Days, end: Days) -> DueWindow {
+  DueWindow { cycle, start: on_day(start), end: on_day(end), is_partial: false }
+}
+
+pub fn partial(cycle: Int, start: Days, end: Days) -> DueWindow {
+  DueWindow { ..whole(cycle, start, end), is_partial: true }
 }
 
 data Ephemerides is Json { items: List<Ephemeris> }

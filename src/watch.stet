@@ -1,4 +1,4 @@
-// What a watch that saw no dip says about a rhythm.
+// What a watch that saw no dip says about a rhythm, and which dips a planned one may see.
 import json { Json }
 import ./rhythm { Days, JulianDate, Prediction, Rhythm }
 
@@ -21,6 +21,11 @@ pub fn Watch.is_over(self, now: Moment) -> Bool {
 
 // When a dip is due, `cycle` periods after the reported one. Earlier dips have negative cycles.
 pub data Window { cycle: Int, start: Days, end: Days }
+
+// A window whose middle is in a planned watch. It's partial if some of it lies outside the watch.
+pub data DueWindow { cycle: Int, start: Days, end: Days, is_partial: Bool }
+
+pub spec fn DueWindow.window(self) -> Window { Window { cycle: @cycle, start: @start, end: @end } }
 
 spec fn predicted(rhythm: Prediction, cycle: Int) -> Int {
   rhythm.dip_time.units + cycle * rhythm.period.units
@@ -55,9 +60,10 @@ spec fn Watch.is_due(self, rhythm: Prediction, cycle: Int) -> Bool {
 }
 
 // The windows are the first that are due, in order, and stop short of the limit only at the last.
-pub spec fn Watch.begins_with(self, rhythm: Prediction, windows: [Window], limit: Size) -> Bool {
+pub spec fn Watch.begins_with(self, rhythm: Prediction, windows: [DueWindow], limit: Size) -> Bool {
   windows.size <= limit
-    and (every window in windows { @is_due(rhythm, window.cycle) and window.is_of(rhythm) })
+    and (every due in windows { @is_due(rhythm, due.cycle) and due.window().is_of(rhythm) })
+    and (every due in windows { due.is_partial == not @covers(rhythm, due.cycle) })
     and (every at in 0..windows.size { windows[at].cycle == windows[0].cycle + at })
     and every cycle: Int {
       if @is_due(rhythm, cycle) {
@@ -77,12 +83,16 @@ pub fn Watch.covered_window(self, rhythm: Prediction) -> Window? {
   Window(rhythm, first)
 }
 
-// Returns the first windows that a watch like this would cover whole, up to `limit` of them.
-pub fn Watch.covered_windows(self, rhythm: Prediction, limit: Size) -> List<Window> {
+// Returns the first windows whose middles are in the watch, up to `limit` of them.
+pub fn Watch.due_windows(self, rhythm: Prediction, limit: Size) -> List<DueWindow> {
   claim @begins_with(rhythm, result, limit)
 
-  (first, last) = @covered_cycles(rhythm)
-  List.filled_by((last - first + 1).clamp(0, limit), at => Window(rhythm, first + at))
+  first = (@start - rhythm.dip_time).units.ceil_div(rhythm.period.units)
+  last = (@end - rhythm.dip_time).units.floor_div(rhythm.period.units)
+  List.filled_by(min(last - first + 1, limit), at => {
+    Window { cycle, start, end } = Window(rhythm, first + at)
+    DueWindow { cycle, start, end, is_partial: start < @start or @end < end }
+  })
 }
 
 // Returns the first cycle whose window starts inside the watch, and the last whose window ends

@@ -112,7 +112,7 @@ fn read_star_of_guesses(members: [web.Client]) {
 }
 
 // The first stars are as slow as can be. Their reports' dips are too vague to count the periods
-// between, so each is tried against all the others, and none has a window as short as the night.
+// between, so each is tried against all the others, and the night falls between their dips.
 fn read_long_forecast(follower: web.Client, members: [web.Client]) {
   slow_stars = 5
   for number in 0..stars_per_member {
@@ -127,7 +127,7 @@ fn read_long_forecast(follower: web.Client, members: [web.Client]) {
       rhythm = Rhythm {
         period: 10,
         period_uncertainty: 0.001,
-        dip_time: Days(2_450_000 + 10 * (at * 37 % 500)),
+        dip_time: Days(2_450_005 + 10 * (at * 37 % 500)),
         dip_time_uncertainty: 11,
       }
 
