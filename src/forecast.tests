@@ -81,6 +81,39 @@ test "another member's vague report with a long dip leaves a night's window in t
   })
 }
 
+fn more_windows(client: TestClient, start: Days, end: Days) -> Int {
+  client.get("/forecast?{dates(start, end)}").int_at("items.0.more_windows")
+}
+
+test "a month's forecast counts the windows after its first 20" with scenarios {
+  with_server(() => {
+    ann = sign_up("ann")
+    id = add_reports(ann, add_followed_star(ann, "Vega"), [
+      rhythm_of((0.5, 0.000001), (0, 0.01)),
+    ])[0]
+    month = planned(ann, id, 1414, 1444)[0].windows
+    expect month.map(each => each.cycle) == List.filled_by(20, at => 2828 + at)
+    expect month.filter(each => each.is_partial) == [partial(2828, 1413.987172, 1414.012828)]
+    expect more_windows(ann, 1414, 1444) == 41
+    expect more_windows(ann, 1414, 1424) == 1
+    expect more_windows(ann, 1414, 1423.5) == 0
+    expect planned(ann, id, 1414, 1423.5)[0].windows[19].is_partial
+
+    undated = ann.get("/threads/{id}/ephemerides")
+    expect undated.json_at("items.0.windows") == "[]"
+      and undated.int_at("items.0.more_windows") == 0
+  })
+}
+
+test "the shortest period's windows are counted over all the dates that there are" with scenarios {
+  with_server(() => {
+    ann = sign_up("ann")
+    id = add_reports(ann, add_followed_star(ann, "Vega"), [rhythm_of((0.000000001, 0), (0, 0))])[0]
+    expect planned(ann, id, -60_000, 40_000)[0].windows.size == 20
+    expect more_windows(ann, -60_000, 40_000) == 99_999_999_999_981
+  })
+}
+
 test "a forecast needs a token and two good dates" with scenarios {
   with_server(() => {
     ann = sign_up("ann")
