@@ -28,6 +28,7 @@ pub data EphemerisView {
   rhythm: Prediction,
   ruled_out: RuledOut?,
   windows: List<DueWindow>,
+  more_windows: Size,
 }
 
 pub EphemerisView is Json
@@ -40,9 +41,9 @@ spec fn EphemerisView.shows(self, combined: Ephemeris, no_dips: [NoDip], span: W
     and @rhythm == combined.rhythm
     and threads.is_first_ruling(@ruled_out, @rhythm, no_dips)
     and if @ruled_out is none and span is some(watch) {
-      watch.begins_with(@rhythm, @windows, limit: 20)
+      watch.is_planned_by(@rhythm, @windows, @more_windows, limit: 20)
     } else {
-      @windows.is_empty()
+      @windows.is_empty() and @more_windows == 0
     }
 }
 
@@ -142,6 +143,12 @@ fn EphemerisView.new(
   claim result.shows(combined, no_dips, span) and result.star == star and result.thread == thread
 
   ruled_out = threads.first_ruling(no_dips, combined.rhythm)
+  (windows, more_windows) = if ruled_out is none and span is some(watch) {
+    watch.due_windows(combined.rhythm, max_windows)
+  } else {
+    ([], 0)
+  }
+
   EphemerisView {
     id: combined.id(),
     star,
@@ -149,10 +156,7 @@ fn EphemerisView.new(
     reports: combined.reports.map(report => report.id),
     rhythm: combined.rhythm,
     ruled_out,
-    windows: if ruled_out is none and span is some(watch) {
-      watch.due_windows(combined.rhythm, max_windows)
-    } else {
-      []
-    },
+    windows,
+    more_windows,
   }
 }

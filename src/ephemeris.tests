@@ -52,7 +52,7 @@ test "a planet dips wholly inside each window that its honest reports give" (see
   for each in all {
     half_dip = (each.rhythm.duration?.units else 0).ceil_div(2)
     span = Watch { start: on_day(Days(rng.below(60_000) - 30_000)), end: on_day(40_000) }
-    for window in span.due_windows(each.rhythm, 20) {
+    for window in span.due_windows(each.rhythm, 20).0 {
       (start, end) = ((window.start - on_day(0)).units, (window.end - on_day(0)).units)
       expect (start + half_dip).round_up(planet.period) + half_dip <= end
     }

@@ -52,6 +52,7 @@ pub data Ephemeris is Json {
   rhythm: Prediction,
   ruled_out: RuledOut?,
   windows: List<DueWindow>,
+  more_windows: Int,
 }
 
 pub type Content = report(Rhythm) | no_dip(Watch)
@@ -257,6 +258,7 @@ pub fn ephemerides(thread: Thread, no_dips: [NoDip], span: Watch?) -> List<Ephem
       rhythm,
       ruled_out,
       windows: due.first_items(20),
+      more_windows: max(due.size - 20, 0),
     }
   })
 }

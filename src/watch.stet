@@ -59,17 +59,22 @@ spec fn Watch.is_due(self, rhythm: Prediction, cycle: Int) -> Bool {
   @start.units <= predicted(rhythm, cycle) <= @end.units
 }
 
-// The windows are the first that are due, in order, and stop short of the limit only at the last.
-pub spec fn Watch.begins_with(self, rhythm: Prediction, windows: [DueWindow], limit: Size) -> Bool {
-  windows.size <= limit
-    and (every due in windows { @is_due(rhythm, due.cycle) and due.window().is_of(rhythm) })
+// Each window that's due is listed or counted in `more`, and no other is. Those listed are the
+// first, in order, and none is left to be counted while there's room in the list.
+pub spec fn Watch.is_planned_by(
+  self,
+  rhythm: Prediction,
+  windows: [DueWindow],
+  more: Size,
+  limit: Size,
+) -> Bool {
+  windows.size == min(windows.size + more, limit)
+    and (every due in windows { due.window().is_of(rhythm) })
     and (every due in windows { due.is_partial == not @covers(rhythm, due.cycle) })
     and (every at in 0..windows.size { windows[at].cycle == windows[0].cycle + at })
     and every cycle: Int {
-      if @is_due(rhythm, cycle) {
-        (windows.is_empty() or windows[0].cycle <= cycle)
-          and (windows.size == limit or (windows.last() is some(last) and cycle <= last.cycle))
-      }
+      @is_due(rhythm, cycle)
+        == (windows.first() is some(first) and 0 <= cycle - first.cycle < windows.size + more)
     }
 }
 
@@ -83,16 +88,20 @@ pub fn Watch.covered_window(self, rhythm: Prediction) -> Window? {
   Window(rhythm, first)
 }
 
-// Returns the first windows whose middles are in the watch, up to `limit` of them.
-pub fn Watch.due_windows(self, rhythm: Prediction, limit: Size) -> List<DueWindow> {
-  claim @begins_with(rhythm, result, limit)
+// Returns the first windows whose middles are in the watch, up to `limit` of them, and the number
+// of later ones.
+pub fn Watch.due_windows(self, rhythm: Prediction, limit: Size) -> (List<DueWindow>, Size) {
+  require limit > 0
+  claim @is_planned_by(rhythm, result.0, more: result.1, limit)
 
   first = (@start - rhythm.dip_time).units.ceil_div(rhythm.period.units)
   last = (@end - rhythm.dip_time).units.floor_div(rhythm.period.units)
-  List.filled_by(min(last - first + 1, limit), at => {
+  windows = List.filled_by(min(last - first + 1, limit), at => {
     Window { cycle, start, end } = Window(rhythm, first + at)
     DueWindow { cycle, start, end, is_partial: start < @start or @end < end }
   })
+
+  (windows, 0)
 }
 
 // Returns the first cycle whose window starts inside the watch, and the last whose window ends

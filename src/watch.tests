@@ -51,7 +51,7 @@ test "a window grows on each side by half the duration, rounded up" {
 }
 
 fn due(start: Days, end: Days, limit: Size = 20) -> List<DueWindow> {
-  Watch { start: on_day(start), end: on_day(end) }.due_windows(ten_days, limit)
+  Watch { start: on_day(start), end: on_day(end) }.due_windows(ten_days, limit).0
 }
 
 test "the windows that are listed are the first whose middles are inside" {
