@@ -18,6 +18,7 @@ None.
 12. Only a star's keeper can remove it.
 13. A removal happens whole or not at all, even in a crash, and no list or flag then shows the star or a post on it.
 14. Removing a star leaves every other star, and its posts and followers, as they were.
+15. Each window of a standing ephemeris whose middle is between my dates is listed or counted, and no other is.
 
 ## Other rules
 - Anyone may join. Every member sees every post and its author's name, but not what others follow.

@@ -96,6 +96,7 @@ An ephemeris has its `star`, its `thread`'s id, its `reports`' ids in order of j
 - `rhythm`, which covers the periods that fit, and the times that fit for the latest of the reports' dips. Each is the middle of its range, rounded up to nine places, with the least uncertainty that then covers the range. Its `duration` is the longest that any of them gives.
 - `ruled_out`, as a report with that rhythm would have it. This changes nothing in the thread or its reports.
 - `windows`, the first 20 whose middle, `dip_time + cycle × period`, is between `start` and `end`, inclusive. A window isn't cut to the dates, and `is_partial` says whether some of it lies outside them. The list is empty if the ephemeris is ruled out, or there are no dates.
+- `more_windows`, the number of later ones that were left out, which is 0 if none are listed. To read them, ask `GET /threads/:id/ephemerides` again with the same `end`, and with `start` at the last window's middle, halfway between its own `start` and `end`. That window comes first again, and `is_partial` goes by the new dates.
 
 They're listed by star as `/follows` is, then by thread, then by `id`, oldest first.
 
@@ -127,7 +128,7 @@ This has limits too:
 - Some planet fits all of an ephemeris' reports, and every such planet fits its rhythm.
 - Its duration is the longest of the reports'. If such a planet's dip is no longer than that, it dips wholly inside each of the windows.
 - The check for joining passes a report exactly when it fits with those already in, at just one number of periods. That every report gets this check, and so that reports are combined whenever they should be, is only tested.
-- An ephemeris is ruled out exactly when a no-dip covered one of its own windows whole, and names the first such no-dip. Otherwise it lists the first 20 windows whose middles are between the dates, or all of them if there are fewer. Each is uncut, and is marked partial exactly when some of it lies outside the dates.
+- An ephemeris is ruled out exactly when a no-dip covered one of its own windows whole, and names the first such no-dip. Otherwise it lists the first 20 windows whose middles are between the dates, or all of them if there are fewer, and counts exactly the rest. Each that's listed is uncut, and is marked partial exactly when some of it lies outside the dates.
 
 **Stray light**
 - The search for a star's neighbors finds every nearby star that has a report, nearest first. What counts as nearby is only tested.

@@ -120,6 +120,23 @@ test "the first 20 windows are listed, and none without dates" {
   })
 }
 
+// These windows overlap, so going on from the last one's end would skip some.
+test "the windows that were counted can be read by starting at the last one's middle" {
+  with_server(() => {
+    ann = sign_up("ann")
+    id = add_reports(ann, add_star(ann, "Vega"), [rhythm_of((0.5, 0.001), (0, 0.01))])[0]
+    var page = of_thread(ann, id, dates(1414, 1444))[0], cycles = page.windows.map(it => it.cycle)
+    for more in [41, 22, 3] {
+      expect page.more_windows == more
+      middle = (page.windows[19].start + page.windows[19].end).div(2, :down)
+      page = of_thread(ann, id, "start={middle}&end=2461444")[0]
+      cycles.extend(page.windows[1..].map(it => it.cycle))
+    }
+
+    expect page.more_windows == 0 and cycles == List.filled_by(61, at => 2828 + at)
+  })
+}
+
 test "bad dates, an unknown thread and a stranger are refused" {
   with_server(() => {
     ann = sign_up("ann")

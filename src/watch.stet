@@ -96,12 +96,13 @@ pub fn Watch.due_windows(self, rhythm: Prediction, limit: Size) -> (List<DueWind
 
   first = (@start - rhythm.dip_time).units.ceil_div(rhythm.period.units)
   last = (@end - rhythm.dip_time).units.floor_div(rhythm.period.units)
-  windows = List.filled_by(min(last - first + 1, limit), at => {
+  count = last - first + 1
+  windows = List.filled_by(min(count, limit), at => {
     Window { cycle, start, end } = Window(rhythm, first + at)
     DueWindow { cycle, start, end, is_partial: start < @start or @end < end }
   })
 
-  (windows, 0)
+  (windows, count - windows.size)
 }
 
 // Returns the first cycle whose window starts inside the watch, and the last whose window ends
