@@ -1,9 +1,10 @@
+import json
 import server/scenarios { TestClient }
 import ./posts { Post }
 import ./samples { rhythm_of }
 import ./sky { Degrees }
 import ./state { Star }
-import ./scenes { add_report, add_star, sign_up, with_server }
+import ./scenes { add_report, add_reports, add_star, sign_up, with_server }
 
 with scenarios
 
@@ -65,6 +66,53 @@ test "a neighbor is flagged once, on each thread that any of its reports agrees 
     expect thread.text_at("possible_stray_light.0.report") == second
     expect thread.text_at("possible_stray_light.0.link.report") == binary
     expect ann.get("/threads/{alone}").int_at("possible_stray_light.size") == 0
+  })
+}
+
+// Returns the report that a thread's one flag names, and its link.
+fn only_flag(client: TestClient, thread_id: Str) -> (Text, LinkView) {
+  thread = client.get("/threads/{thread_id}")
+  expect thread.int_at("possible_stray_light.size") == 1
+  shown = json.decode<LinkView>(thread.json_at("possible_stray_light.0.link"))
+  (thread.text_at("possible_stray_light.0.report"), shown)
+}
+
+test "a flag leads to the neighbor's strongest report: by its timing, then its ratio, then its age" {
+  with_server(() => {
+    ann = sign_up("ann")
+    ours = add_report(ann, add_star(ann, "Faint"), period: 10, day: 0)
+    theirs = add_reports(ann, add_star(ann, "Bright", dec: 20.01), [
+      rhythm_of((30, 1), (0, 20)),
+      rhythm_of((10, 0.001), (0, 20)),
+      rhythm_of((20, 0.001), (0, 0.01)),
+      rhythm_of((5, 0.001), (0, 0.01)),
+      rhythm_of((10, 0.001), (0, 0.01)),
+    ])
+
+    for (at, ratio, is_timing_ambiguous) in [
+      (4, "1:1", false),
+      (2, "1:2", false),
+      (3, "2:1", false),
+      (1, "1:1", true),
+      (0, "1:3", true),
+    ] {
+      expect only_flag(ann, ours)
+        == (ours, LinkView { report: theirs[at], ratio, is_timing_ambiguous })
+      expect ann.delete("/reports/{theirs[at]}").status() == 204
+    }
+  })
+}
+
+test "a flag names whichever of the thread's reports has the strongest link" {
+  with_server(() => {
+    ann = sign_up("ann")
+    faint = add_star(ann, "Faint")
+    double = add_report(ann, faint, period: 20, day: 0)
+    ours = add_report(ann, faint, period: 10, day: 0)
+    theirs = add_report(ann, add_star(ann, "Bright", dec: 20.01), period: 10, day: 0)
+    exact = LinkView { report: theirs, ratio: "1:1", is_timing_ambiguous: false }
+    expect only_flag(ann, double) == (ours, exact)
+    expect only_flag(ann, theirs) == (theirs, LinkView { ..exact, report: ours })
   })
 }
 
