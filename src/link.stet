@@ -37,6 +37,11 @@ pub fn Link.is_simpler_than(self, other: Link) -> Bool {
     < (max(theirs.first, theirs.second), theirs.first + theirs.second)
 }
 
+// The stronger link is the one whose timing isn't ambiguous, or failing that, the simpler.
+pub spec fn weakness(link: Link) -> (Bool, (Int, Int)) {
+  (link.is_timing_ambiguous, complexity(link.ratio))
+}
+
 spec fn none_simpler_agrees(a: Rhythm, b: Rhythm, ratio: Ratio) -> Bool {
   every other: Ratio {
     if is_in_lowest_terms(other) and agree_at(a, b, other) {

@@ -233,15 +233,28 @@ fn Board.flags(self, star: Star, signal: [Report]) -> List<Flag> {
   for other in @stars.sorted_by(each => arcseconds_by_chord(star.position, each.position)) {
     distance = arcseconds_by_chord(star.position, other.position)
     if other.id == star.id or distance > 150.0 { continue }
-    for report in signal {
-      found = links(report, @reports_on(other)).first() else continue
-      arcseconds = (distance * 100.0).round() / 100.0
-      flags.push(Flag { star: other, arcseconds, report: report.id, link: found })
-      break
-    }
+    arcseconds = (distance * 100.0).round() / 100.0
+    candidates = signal.flat_map(report => links(report, @reports_on(other)).map(found => {
+      Flag { star: other, arcseconds, report: report.id, link: found }
+    }))
+
+    flags.push(strongest(candidates) else continue)
   }
 
   flags
+}
+
+fn strongest(flags: [Flag]) -> Flag? {
+  for is_ambiguous in [false, true] {
+    for (ratio, inverse) in ratios_by_simplicity {
+      for flag in flags {
+        is_at_ratio = flag.link.ratio == ratio or flag.link.ratio == inverse
+        if is_at_ratio and flag.link.is_timing_ambiguous == is_ambiguous { return flag }
+      }
+    }
+  }
+
+  none
 }
 
 pub fn ephemerides(thread: Thread, no_dips: [NoDip], span: Watch?) -> List<Ephemeris> {

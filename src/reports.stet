@@ -18,7 +18,7 @@ pub fn add_routes(edit router: http.Router<Text>) {
 pub data LinkView { report: Text, ratio: Text, is_timing_ambiguous: Bool }
 pub LinkView is Json
 
-spec fn LinkView.states(self, found: Link) -> Bool {
+pub spec fn LinkView.states(self, found: Link) -> Bool {
   @ratio.bytes == signed_decimal(found.ratio.first) + [':'] + signed_decimal(found.ratio.second)
     and @is_timing_ambiguous == found.is_timing_ambiguous
 }

@@ -1,5 +1,5 @@
 // Finds a signal's rhythm on nearby stars, since one star's light can leak into another's.
-import ./link
+import ./link { Link, weakness }
 import ./posts
 import ./reports { LinkView }
 import ./signals { Report }
@@ -177,13 +177,37 @@ pub spec fn Neighbor.shares_rhythm(self, signal: [Report]) -> Bool {
   }
 }
 
+// Two reports that agree, by their places in the signal and among the neighbor's.
+data Pair { ours: Size, theirs: Size, link: Link }
+
+spec fn Pair.is_of(self, signal: [Report], others: [Report]) -> Bool {
+  @ours < signal.size
+    and @theirs < others.size
+    and link.between(signal[@ours].content, others[@theirs].content) == @link
+}
+
+// If the reports at those places agree, their link is weaker, or is as strong and comes no earlier.
+spec fn Pair.is_ahead_of(self, signal: [Report], others: [Report], ours: Int, theirs: Int) -> Bool {
+  if link.between(signal[ours].content, others[theirs].content) is some(rival) {
+    (weakness(@link), @ours, @theirs) <= (weakness(rival), ours, theirs)
+  } else {
+    true
+  }
+}
+
+spec fn Pair.is_strongest(self, signal: [Report], others: [Report]) -> Bool {
+  @is_of(signal, others) and every ours in 0..signal.size {
+    every theirs in 0..others.size { @is_ahead_of(signal, others, ours, theirs) }
+  }
+}
+
 pub spec fn Flag.is_true_of(self, signal: [Report], neighbor: Neighbor) -> Bool {
-  @star == neighbor.star and any ours in signal {
-    any theirs in neighbor.reports {
-      @report == ours.id
-        and @link.report == theirs.id
-        and @link.is_true_of(ours.content, theirs.content)
-    }
+  @star == neighbor.star and any pair: Pair {
+    pair.is_strongest(signal, neighbor.reports)
+      and @report == signal[pair.ours].id
+      and @link.report == neighbor.reports[pair.theirs].id
+      and @link.states(pair.link)
+      and @link.is_true_of(signal[pair.ours].content, neighbor.reports[pair.theirs].content)
   }
 }
 
