@@ -86,6 +86,9 @@ So reports in two threads may agree. A thread's `possibly_same_signal` has an en
 
 The rule has a limit: two planets near a whole-number ratio can still share a thread, and one planet can have two.
 
+## Which pair a flag names
+A flag in `possible_stray_light` names the **strongest** pair of reports that agree, one in this thread and one on the nearby star. `report` is this thread's, and `link` leads to the other. A link without ambiguous timing beats one with it, and then the simplest ratio wins, with 1:2 and 2:1 equally simple. A tie goes to the thread's first report, and then to that star's oldest.
+
 ## Ephemerides
 An **ephemeris** combines reports of one period, from those of a thread that aren't ruled out. A period and a time **fit** some reports if, within each one's uncertainties, that's its period, and its dip is a whole number of periods from that time.
 1. The sharpest report left starts an ephemeris, and gives it its `id`.
@@ -133,7 +136,7 @@ This has limits too:
 **Stray light**
 - The search for a star's neighbors finds every nearby star that has a report, nearest first. What counts as nearby is only tested.
 - A thread is compared with a batch of them, which ends at 200 stars or once they have 2,000 reports. If more remain, it says where the next batch starts. So none is skipped, unless the neighbors change between your requests.
-- A thread has a flag for exactly those in the batch on which a report agrees with one of its own. The flag names such a pair, and their link, and no star is flagged twice.
+- A thread has a flag for exactly those in the batch on which a report agrees with one of its own. The flag names the strongest such pair, with ties as above, and their link, and no star is flagged twice.
 
 **Members**
 - Nobody can post under another member's account or name, withdraw another's post, or edit any post.
@@ -155,7 +158,7 @@ src/board.tests draws small boards, with withdrawals, removed stars, members who
 - That ephemerides are made from the right thread and no-dips, which report starts each, and the order in which the rest are tried. That a rhythm is centered, and no wider than it has to be.
 - Which ephemerides the forecast has, the order of both lists, and that the forecast's pages miss and repeat nothing. test/run.stet reads one of 2,000 stars to its end.
 - Distances on the sky, the cut at 150 arcseconds, and that the band of declination that's searched holds every star that near. The distance that a flag shows.
-- The choices that NOTES.md makes among true answers: the order of a thread's later reports, a tie between a ratio and its inverse, and the pair that a flag names. That the window shown is the first one covered.
+- The choices that NOTES.md makes among true answers: the order of a thread's later reports, and a tie between a ratio and its inverse. That the window shown is the first one covered.
 - Which spellings count as one star's name, and which names a new member may have.
 - Who a star's keeper is: the member who added it, or the first to correct it after its keeper left.
 - That a keeper's removal is accepted when nobody else has a post on the star, that it's whole or not at all in a crash, and that its reply doesn't give away a follower.

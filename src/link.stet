@@ -42,6 +42,13 @@ pub spec fn weakness(link: Link) -> (Bool, (Int, Int)) {
   (link.is_timing_ambiguous, complexity(link.ratio))
 }
 
+pub fn Link.is_stronger_than(self, other: Link) -> Bool {
+  claim result == (weakness(self) < weakness(other))
+
+  if @is_timing_ambiguous != other.is_timing_ambiguous { return other.is_timing_ambiguous }
+  @is_simpler_than(other)
+}
+
 spec fn none_simpler_agrees(a: Rhythm, b: Rhythm, ratio: Ratio) -> Bool {
   every other: Ratio {
     if is_in_lowest_terms(other) and agree_at(a, b, other) {

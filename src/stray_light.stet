@@ -211,22 +211,66 @@ pub spec fn Flag.is_true_of(self, signal: [Report], neighbor: Neighbor) -> Bool 
   }
 }
 
-// One linked pair of reports is enough, so this stops at the first.
 pub fn Neighbor.flag(self, signal: [Report]) -> Flag? {
   claim (result is not none) == @shares_rhythm(signal)
   claim if result is some(flag) { flag.is_true_of(signal, self) }
 
-  for ours in signal {
-    for theirs in @reports {
-      found = link.between(ours.content, theirs.content) else continue
-      return Flag {
-        star: @star,
-        arcseconds: (@arcseconds * 100.0).round() / 100.0,
-        report: ours.id,
-        link: LinkView(theirs.id, found),
+  pair = try strongest_pair(signal, @reports)
+  Flag {
+    star: @star,
+    arcseconds: (@arcseconds * 100.0).round() / 100.0,
+    report: signal[pair.ours].id,
+    link: LinkView(@reports[pair.theirs].id, pair.link),
+  }
+}
+
+// It's the strongest of the pairs that come before those places, if any of them agree.
+spec fn is_best_so_far(
+  best: Pair?,
+  signal: [Report],
+  others: [Report],
+  ours: Int,
+  theirs: Int,
+) -> Bool {
+  (best is none
+      or (best is some(pair)
+        and pair.is_of(signal, others)
+        and (pair.ours, pair.theirs) < (ours, theirs)))
+    and every a in 0..signal.size {
+      every b in 0..others.size {
+        if (a, b) < (ours, theirs) {
+          match best {
+            none => link.between(signal[a].content, others[b].content) is none
+            some(pair) => pair.is_ahead_of(signal, others, a, b)
+          }
+        }
       }
+    }
+}
+
+fn strongest_pair(signal: [Report], others: [Report]) -> Pair? {
+  claim if result is some(pair) { pair.is_strongest(signal, others) }
+  claim if result is none {
+    every ours in signal {
+      every theirs in others { not signals.agree(ours, theirs) }
     }
   }
 
-  none
+  var best: Pair? = none
+  for ours, report in signal {
+    invariant is_best_so_far(best, signal, others, ours, theirs: 0)
+
+    for theirs, other in others {
+      invariant is_best_so_far(best, signal, others, ours, theirs)
+
+      found = link.between(report.content, other.content) else continue
+      if best is some(so_far) and not found.is_stronger_than(so_far.link) { continue }
+      best = Pair { ours, theirs, link: found }
+
+      // No link is stronger than this.
+      if found.ratio.first == found.ratio.second and not found.is_timing_ambiguous { return best }
+    }
+  }
+
+  best
 }
