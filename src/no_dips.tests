@@ -1,6 +1,10 @@
-import server/scenarios
+import json { Json }
+import server/scenarios { TestClient }
 import ./samples { rhythm_of }
-import ./scenes { add_no_dip, add_report, add_star, post_report, sign_up, with_server }
+import ./scenes {
+  add_followed_star, add_no_dip, add_report, add_star, dates, get_ephemerides, post_report, sign_up,
+  whole, with_server,
+}
 
 with scenarios
 
@@ -47,6 +51,48 @@ test "a watch counts against later reports, until its author withdraws it" {
     expect ann.get("/threads/{report}").int_at("reports.0.ruled_out.window.cycle") == -17
     expect bo.delete("/no-dips/{night}").status() == 204
     expect not ann.get("/threads/{report}").contains("ruled_out")
+  })
+}
+
+data Posted { id: Text }
+data Shown is Json { no_dips: List<Posted>, ruled_out_ephemerides: List<Text> }
+
+// Returns the ids of the no-dips and ruled-out ephemerides of a member's only thread, which has to
+// be the same wherever it's read.
+fn rulings(client: TestClient, star: Str, thread_id: Str) -> (List<Text>, List<Text>) {
+  thread = client.get("/threads/{thread_id}").body
+  for list in ["/feed", "/stars/{star}/threads"] {
+    expect client.get(list).body == "\{\"items\":[{thread}],\"next\":null}"
+  }
+
+  shown = json.decode<Shown>(thread)
+  (shown.no_dips.map(no_dip => no_dip.id), shown.ruled_out_ephemerides)
+}
+
+test "a thread has the no-dips that rule out its ephemeris, though its reports stand" {
+  with_server(() => {
+    ann = sign_up("ann")
+    star = add_followed_star(ann, "Vega")
+    (a, b) =
+      (add_report(ann, star, period: 10, day: 0), add_report(ann, star, period: 10.0019, day: 0))
+    (combined, forecast) = ("/threads/{a}/ephemerides", "/forecast?{dates(1409, 1411)}")
+    expect get_ephemerides(ann, combined).map(each => each.reports) == [[b, a]]
+    before = ann.get("/threads/{a}")
+
+    first = add_no_dip(ann, star, 1410.11, 1410.16)
+    _ = add_no_dip(ann, star, 1403, 1404)
+    third = add_no_dip(ann, star, 1400.1, 1400.16)
+    expect get_ephemerides(ann, combined)[0].ruled_out?.by == first
+    expect get_ephemerides(ann, forecast).is_empty()
+    expect ann.get("/threads/{a}").int_at("no_dips.size") == 2
+    expect rulings(ann, star, a) == ([first, third], [b])
+    expect ann.get("/threads/{a}").json_at("reports") == before.json_at("reports")
+    expect before.json_at("ruled_out_ephemerides") == "[]"
+
+    expect ann.delete("/reports/{b}").status() == 204
+    expect rulings(ann, star, a) == ([], [])
+    expect get_ephemerides(ann, forecast).map(each => (each.reports, each.windows))
+      == [([a], [whole(141, 1409.849, 1410.151)])]
   })
 }
 
