@@ -62,10 +62,6 @@ pub proof fn no_window_misses_the_planet(
   }
 }
 
-spec fn stands(report: Report, no_dips: [NoDip]) -> Bool {
-  every no_dip in no_dips { not no_dip.content.rules_out(report.content.prediction()) }
-}
-
 data Dates { start: JulianDate?, end: JulianDate? }
 Dates is http.Query { null_is_none = false }
 
@@ -113,23 +109,15 @@ fn of_signal(
   span: Watch?,
 ) -> List<EphemerisView> {
   proved require signal.all_distinct(report => report.id)
+  spec all = ephemeris.of_signal(signal, no_dips)
   claim every shown in result { shown.star == star and signal.first()?.id == shown.thread }
-  claim any all: List<Ephemeris> {
-    ephemeris.share_out(all, signal.filter(report => stands(report, no_dips)))
-      and result.size == all.size
-      and every at in 0..all.size {
-        all[at].is_sound() and result[at].shows(all[at], no_dips, span)
-      }
+  claim ephemeris.share_out(all, signal.filter(report => ephemeris.stands(report, no_dips)))
+  claim result.size == all.size and every at in 0..all.size {
+    all[at].is_sound() and result[at].shows(all[at], no_dips, span)
   }
 
-  standing = signal.filter(report => is_standing(report, no_dips))
-  ephemeris.combine(standing).map(each => EphemerisView(each, star, signal[0].id, no_dips, span))
-}
-
-fn is_standing(report: Report, no_dips: [NoDip]) -> Bool {
-  claim result == stands(report, no_dips)
-
-  threads.first_ruling(no_dips, report.content.prediction()) is none
+  ephemeris.of_signal(signal, no_dips)
+    .map(each => EphemerisView(each, star, signal[0].id, no_dips, span))
 }
 
 fn EphemerisView.new(
