@@ -3,7 +3,7 @@ import json { Json }
 import random { Rng }
 import server/scenarios { Reply, TestClient, power_loss, start, wait }
 import ./model { Board, Content, Ephemeris, Follow, NoDip, Post, Report, Star, Thread }
-import ./rhythm { Days, Period, Uncertainty }
+import ./rhythm { Days, Period, Rhythm, Uncertainty }
 import ./samples { on_day, rhythm_of }
 import ./scenes { add_star, dates, post_report, sign_up, with_server }
 import ./sky { Position }
@@ -75,6 +75,10 @@ fn Scene.report(edit self, member: TestClient, star: Str) {
   period = (Days(pick(edit @rng, periods)), Uncertainty(pick(edit @rng, uncertainties)))
   dip = (Days(@rng.below(13)), Uncertainty(pick(edit @rng, uncertainties)))
   rhythm = rhythm_of(period, dip, duration: pick(edit @rng, durations))
+  @post_rhythm(member, star, rhythm)
+}
+
+fn Scene.post_rhythm(edit self, member: TestClient, star: Str, rhythm: Rhythm) {
   reply = post_report(member, star, rhythm)
   @record(member, star, :report(rhythm), reply)
 
@@ -85,6 +89,10 @@ fn Scene.report(edit self, member: TestClient, star: Str) {
 fn Scene.report_no_dip(edit self, member: TestClient, star: Str) {
   day = Days(0.25) * (@rng.below(160) - 60)
   watch = Watch { start: on_day(day), end: on_day(day + pick(edit @rng, watch_lengths)) }
+  @post_watch(member, star, watch)
+}
+
+fn Scene.post_watch(edit self, member: TestClient, star: Str, watch: Watch) {
   @record(member, star, :no_dip(watch), member.post("/stars/{star}/no-dips", json.encode(watch)))
 }
 
@@ -200,6 +208,42 @@ test "every reply about a drawn board is the model's" (seed: Int) {
     var scene = Scene(seed)
     for _ in 0..3 {
       for _ in 0..20 { scene.take_step() }
+      scene.compare()
+    }
+  })
+}
+
+// Reports of one period only overlap, so an ephemeris is narrower than any of its own.
+fn Scene.report_planet(edit self, member: TestClient, star: Str) {
+  period = Days(pick(edit @rng, [4, 8])) + Days(0.001) * (@rng.below(7) - 3)
+  dip = Days(0.01) * @rng.below(3)
+  @post_rhythm(member, star, rhythm_of((period, 0.004), (dip, 0.02)))
+}
+
+// The watch lasts for just a window of one of the star's ephemerides, or ends a moment too soon.
+fn Scene.watch_ephemeris(edit self, member: TestClient, star: Star) {
+  span = Watch { start: on_day(-15), end: on_day(60) }
+  due = @board.threads_on(star)
+    .flat_map(thread => model.ephemerides(thread, @board.no_dips_on(star), span))
+    .flat_map(each => each.windows)
+  if due.is_empty() { return }
+
+  window = pick(edit @rng, due)
+  end = window.end - Days.units(@rng.below(2))
+  @post_watch(member, star.id, Watch { start: window.start, end })
+}
+
+// The boards above seldom have a no-dip that rules out an ephemeris and none of its reports.
+test "every reply is the model's when members watch drawn ephemerides' windows" (seed: Int) {
+  set_time_limit(120s)
+  with_server(() => {
+    var scene = Scene(seed)
+    (member, star) = (scene.members[0], scene.board.stars[0])
+    scene.follow(member, star.id)
+    for _ in 0..3 {
+      for _ in 0..3 { scene.report_planet(member, star.id) }
+      for _ in 0..2 { scene.watch_ephemeris(member, star) }
+      scene.withdraw(member)
       scene.compare()
     }
   })

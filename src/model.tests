@@ -40,6 +40,7 @@ pub data Thread is Json {
   star: Star,
   reports: List<ThreadReport>,
   no_dips: List<NoDip>,
+  ruled_out_ephemerides: List<Text>,
   possibly_same_signal: List<Pointer>,
   possible_stray_light: List<Flag>,
 }
@@ -197,7 +198,7 @@ fn goes_with(rough: Report, reports: [Report]) -> Text? {
 
 fn Board.thread(self, star: Star, signal: [Report], others: [List<Report>]) -> Thread {
   no_dips = @no_dips_on(star)
-  Thread {
+  thread = Thread {
     id: signal[0].id,
     star,
     reports: List.filled_by(signal.size, at => ThreadReport {
@@ -210,11 +211,18 @@ fn Board.thread(self, star: Star, signal: [Report], others: [List<Report>]) -> T
         .filter_map(no_dip => ruling(no_dip, as_predicted(signal[at].rhythm)))
         .first(),
     }),
-    no_dips: no_dips.filter(
-      no_dip => signal.any(report => ruling(no_dip, as_predicted(report.rhythm)) is not none)
-    ),
+    no_dips: [],
+    ruled_out_ephemerides: [],
     possibly_same_signal: others.filter_map(other => @pointer(star, signal, other)),
     possible_stray_light: @flags(star, signal),
+  }
+
+  combined = ephemerides(thread, no_dips, span: none)
+  rhythms = signal.map(report => as_predicted(report.rhythm)) + combined.map(each => each.rhythm)
+  Thread {
+    ..thread,
+    no_dips: no_dips.filter(no_dip => rhythms.any(rhythm => ruling(no_dip, rhythm) is not none)),
+    ruled_out_ephemerides: combined.filter(each => each.ruled_out is not none).map(each => each.id),
   }
 }
 

@@ -3,6 +3,7 @@ import error
 import json { Json }
 import server/http { Request, SignedIn }
 import server/verbs { Verbs }
+import ./ephemeris { Ephemeris }
 import ./link
 import ./no_dips { NoDip, NoDipView }
 import ./pages { Page }
@@ -21,13 +22,15 @@ pub fn add_routes(edit router: http.Router<Text>) {
   router.read("GET /threads/:id", show)
 }
 
-// Its id is that of its earliest report. It has the no-dips that rule out any of its periods. Its
-// flags cover one batch of the star's neighbors, and `next_neighbor` is there if more remain.
+// Its id is that of its earliest report. It has the no-dips that rule out any of its reports or
+// ephemerides. Its flags cover one batch of the star's neighbors, and `next_neighbor` is there if
+// more remain.
 pub data Thread {
   id: Text,
   star: StarView,
   reports: List<ThreadReport>,
   no_dips: List<NoDipView>,
+  ruled_out_ephemerides: List<Text>,
   possibly_same_signal: List<Pointer>,
   possible_stray_light: List<Flag>,
   next_neighbor: Size?,
@@ -65,7 +68,9 @@ spec fn Thread.follows_from(self, signal: [Report], evidence: Evidence) -> Bool 
   signal.first()?.id == @id
     and @star == evidence.star
     and @has_reports(signal, evidence.no_dips)
-    and @has_no_dips(signal, evidence.no_dips)
+    and signal.all_distinct(report => report.id)
+    and @has_no_dips(signal, ephemeris.of_signal(signal, evidence.no_dips), evidence.no_dips)
+    and @names_ruled_out(ephemeris.of_signal(signal, evidence.no_dips), evidence.no_dips)
     and same_signal.are_pointers_of(@possibly_same_signal, signal, evidence.signals)
     and @has_flags(signal, evidence.nearby.neighbors)
     and @next_neighbor == evidence.nearby.next
@@ -116,15 +121,32 @@ pub spec fn is_first_ruling(shown: RuledOut?, rhythm: Prediction, watches: [NoDi
   }
 }
 
-spec fn is_decisive(no_dip: NoDip, signal: [Report]) -> Bool {
-  any report in signal { no_dip.content.rules_out(report.content.prediction()) }
+spec fn is_decisive(no_dip: NoDip, signal: [Report], ephemerides: [Ephemeris]) -> Bool {
+  (any report in signal { no_dip.content.rules_out(report.content.prediction()) })
+    or any each in ephemerides { no_dip.content.rules_out(each.rhythm) }
 }
 
-// The thread has just the no-dips that rule out one of its periods, as they were posted, in order.
-spec fn Thread.has_no_dips(self, signal: [Report], watches: [NoDip]) -> Bool {
-  decisive = watches.filter(no_dip => is_decisive(no_dip, signal))
+// The thread has just the no-dips that rule out one of its reports or ephemerides, as they were
+// posted, in order.
+spec fn Thread.has_no_dips(
+  self,
+  signal: [Report],
+  ephemerides: [Ephemeris],
+  watches: [NoDip],
+) -> Bool {
+  decisive = watches.filter(no_dip => is_decisive(no_dip, signal, ephemerides))
   @no_dips.size == decisive.size
     and every at in 0..decisive.size { @no_dips[at].shows(decisive[at]) }
+}
+
+spec fn is_ruled_out(combined: Ephemeris, watches: [NoDip]) -> Bool {
+  any no_dip in watches { no_dip.content.rules_out(combined.rhythm) }
+}
+
+spec fn Thread.names_ruled_out(self, ephemerides: [Ephemeris], watches: [NoDip]) -> Bool {
+  due = ephemerides.filter(each => is_ruled_out(each, watches))
+  @ruled_out_ephemerides.size == due.size
+    and every at in 0..due.size { due[at].reports.first()?.id == @ruled_out_ephemerides[at] }
 }
 
 // The thread has a flag for just those neighbors on which a report agrees with one of its own.
@@ -241,6 +263,7 @@ fn Evidence.new(
 
 fn Evidence.thread(self, signal: [Report]) -> Thread {
   require not signal.is_empty()
+  proved require signal.all_distinct(report => report.id)
   claim result.follows_from(signal, self)
   claim if signals.is_connected(signal) { result.is_linked_up() }
   claim if stray_light.are_different_stars(@nearby.neighbors) { result.flags_each_star_once() }
@@ -255,6 +278,7 @@ fn Evidence.thread(self, signal: [Report]) -> Thread {
     star: @star,
     reports: List.filled_by(signal.size, at => @report(signal[at], above: signal[..at])),
     no_dips: decisive.map(no_dip => NoDipView(no_dip)),
+    ruled_out_ephemerides: [],
     possibly_same_signal: same_signal.pointers(signal, @signals),
     possible_stray_light: @nearby.neighbors.filter_map(neighbor => neighbor.flag(signal)),
     next_neighbor: @nearby.next,
@@ -282,8 +306,6 @@ fn ruling(no_dip: NoDip, rhythm: Prediction) -> RuledOut? {
 }
 
 fn rules_out_any(no_dip: NoDip, signal: [Report]) -> Bool {
-  claim result == is_decisive(no_dip, signal)
-
   signal.any(report => ruling(no_dip, report.content.prediction()) is not none)
 }
 
