@@ -20,6 +20,7 @@ None.
 14. Removing a star leaves every other star, and its posts and followers, as they were.
 15. Each window of a standing ephemeris whose middle is between my dates is listed or counted, and no other is.
 16. No agreeing pair is stronger than the one that my flag names.
+17. A thread has exactly the no-dips that rule out one of its reports or ephemerides.
 
 ## Other rules
 - Anyone may join. Every member sees every post and its author's name, but not what others follow.
@@ -36,7 +37,6 @@ None.
 - A thread's id is that of its earliest report. Next come those of its reports that are linked to that one, oldest first, then those linked to the second, and so on. Each shows its link to the first one above it that it agrees with.
 - Only reports and ephemerides are ruled out. Each names the first no-dip posted that rules it out, and such a report stays in its thread and keeps its links.
 - A watch that covers the reported dip itself rules the period out too, with `cycle` 0. Two watches are never added together.
-- A thread has only the no-dips that rule out one of its reports, so one that rules out just an ephemeris isn't there. The star's list has them all.
 - A thread has one flag for each star within 150 arcseconds on which a report agrees with one of its own, nearest first. Reports that are ruled out count too.
 - A thread's flags cover the nearest 200 stars that have reports, or fewer once those have 2,000 reports between them. `next_neighbor` then leads to the rest, and counts only stars that have reports. If those change between requests, as when one is removed, one may be missed or repeated in that pass.
 - `possibly_same_signal` counts every link, even one with ambiguous timing or to a report that's ruled out.

@@ -57,7 +57,7 @@ All but `/join`, `/login` and `/healthz` need a member's token.
 | `GET /reports/:id` | Shows a report with all of its `links` |
 | `POST /stars/:id/no-dips`, `GET /stars/:id/no-dips` | Reports an unbroken watch from `start` to `end` that saw no dip, or lists them. One of more than 200 days gets 400 `too_long` |
 | `DELETE /reports/:id`, `DELETE /no-dips/:id` | Withdraws your own post |
-| `GET /stars/:id/threads` | Lists a star's threads, each with its `reports`, `no_dips`, `possibly_same_signal` and `possible_stray_light` |
+| `GET /stars/:id/threads` | Lists a star's threads, each with its `reports`, `no_dips`, `ruled_out_ephemerides`, `possibly_same_signal` and `possible_stray_light` |
 | `GET /threads/:id` | Shows the thread that the report with this id is in |
 | `GET /threads/:id/ephemerides?start=&end=` | Lists that thread's ephemerides, with their `windows` for the two dates. Give both dates or neither |
 | `PUT /follows/:id`, `DELETE /follows/:id`, `GET /follows` | Follows a star, stops, or lists those that you follow |
@@ -97,14 +97,17 @@ An **ephemeris** combines reports of one period, from those of a thread that are
 
 An ephemeris has its `star`, its `thread`'s id, its `reports`' ids in order of joining, and:
 - `rhythm`, which covers the periods that fit, and the times that fit for the latest of the reports' dips. Each is the middle of its range, rounded up to nine places, with the least uncertainty that then covers the range. Its `duration` is the longest that any of them gives.
-- `ruled_out`, as a report with that rhythm would have it. This changes nothing in the thread or its reports.
+- `ruled_out`, as a report with that rhythm would have it. This rules out none of its reports.
 - `windows`, the first 20 whose middle, `dip_time + cycle × period`, is between `start` and `end`, inclusive. A window isn't cut to the dates, and `is_partial` says whether some of it lies outside them. The list is empty if the ephemeris is ruled out, or there are no dates.
 - `more_windows`, the number of later ones that were left out, which is 0 if none are listed. To read them, ask `GET /threads/:id/ephemerides` again with the same `end`, and with `start` at the last window's middle, halfway between its own `start` and `end`. That window comes first again, and `is_partial` goes by the new dates.
 
 They're listed by star as `/follows` is, then by thread, then by `id`, oldest first.
 
+A thread's `ruled_out_ephemerides` has the ids of those that are ruled out, and its `no_dips` has each no-dip that covered a whole window of one of its reports or ephemerides. Both are oldest first. The star's own list has all of its no-dips.
+
 This has limits too:
 - An ephemeris assumes one planet with a steady period, and reports at other ratios don't narrow it.
+- A ruled-out ephemeris' reports still stand, since the board can't tell which was wrong, but they aren't forecast separately.
 - A window whose middle is outside the dates isn't listed, even if some of it is inside them. Watching part of a window rules nothing out.
 
 ## What's proved
@@ -116,7 +119,7 @@ This has limits too:
 **No-dips**
 - A watch rules out a period exactly when it covers a whole window, duration included. A planet with any period and timing within the uncertainties would then have dipped during it.
 - A report in a thread is ruled out exactly when a no-dip on its star does that. It names the first such no-dip, and a window that it covered.
-- A thread has exactly the no-dips that rule out one of its reports.
+- A thread has exactly the no-dips that rule out one of its reports or ephemerides, once each and oldest first. It names exactly those of its ephemerides that are ruled out.
 
 **Threads**
 - Each of a star's stored reports is in exactly one of its threads, as it was posted, and its id leads there. No other star's report is in one.
@@ -156,7 +159,7 @@ src/board.tests draws small boards, with withdrawals, removed stars, members who
 - That a route saves what was sent, calls those functions for the right star and member, and sends their answers as JSON and in pages.
 - Which threads the feed has, and their order. That no other route gives away what a member follows.
 - That ephemerides are made from the right thread and no-dips, which report starts each, and the order in which the rest are tried. That a rhythm is centered, and no wider than it has to be.
-- Which ephemerides the forecast has, the order of both lists, and that the forecast's pages miss and repeat nothing. test/run.stet reads one of 2,000 stars to its end.
+- Which ephemerides the forecast has, the order of both lists and of `ruled_out_ephemerides`, and that the forecast's pages miss and repeat nothing. test/run.stet reads one of 2,000 stars to its end.
 - Distances on the sky, the cut at 150 arcseconds, and that the band of declination that's searched holds every star that near. The distance that a flag shows.
 - The choices that NOTES.md makes among true answers: the order of a thread's later reports, and a tie between a ratio and its inverse. That the window shown is the first one covered.
 - Which spellings count as one star's name, and which names a new member may have.

@@ -21,7 +21,7 @@ test "a follower is told when to watch, and seeing no dip then rules out just th
     star = add_star(ann, "Vega")
     ids = add_reports(ann, star, two_periods)
     _ = bob.put("/follows/{star}", "")
-    thread = bob.get("/threads/{ids[0]}").body
+    before = bob.get("/threads/{ids[0]}")
     expect forecast_of(bob, 1410, 1410.2).map(each => (each.reports, each.windows))
       == [([ids[0], ids[1]], [whole(41, 1410.0023, 1410.1387)])]
     expect forecast_of(ann, 1410, 1410.2).is_empty()
@@ -31,7 +31,13 @@ test "a follower is told when to watch, and seeing no dip then rules out just th
     expect missed.ruled_out
         == model.RuledOut { by: night, window: window(41, 1410.0023, 1410.1387) }
       and missed.windows.is_empty()
-    expect bob.get("/threads/{ids[0]}").body == thread
+    thread = bob.get("/threads/{ids[0]}")
+    for field in ["id", "star", "reports", "possibly_same_signal", "possible_stray_light"] {
+      expect thread.json_at(field) == before.json_at(field)
+    }
+
+    expect thread.int_at("no_dips.size") == 1 and thread.text_at("no_dips.0.id") == night
+    expect thread.json_at("ruled_out_ephemerides") == "[\"{ids[0]}\"]"
     expect forecast_of(bob, 1399, 1422).map(each => (each.id, each.windows))
       == [(ids[2], [whole(70, 1399.64, 1400.36), whole(71, 1419.635, 1420.365)])]
 

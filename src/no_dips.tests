@@ -17,7 +17,7 @@ test "a night with no dip rules out the half period and leaves the whole" {
     night = add_no_dip(bo, star, 14.9, 15.1)
 
     thread = ann.get("/threads/{whole}")
-    expect not thread.json_at("reports.0").contains("ruled_out")
+    expect not thread.json_at("reports.0").contains(`"ruled_out"`)
     expect thread.text_at("reports.1.ruled_out.by") == night
     expect thread.json_at("reports.1.ruled_out.window")
       == `{"cycle":3,"start":2460014.987000000,"end":2460015.013000000}`
@@ -35,7 +35,7 @@ test "nothing is ruled out by parts of a window, or by a watch of another star" 
     _ = add_no_dip(ann, add_star(ann, "Deneb"), 14.9, 15.1)
 
     thread = ann.get("/threads/{report}")
-    expect not thread.contains("ruled_out") and thread.int_at("no_dips.size") == 0
+    expect not thread.contains(`"ruled_out"`) and thread.int_at("no_dips.size") == 0
     expect ann.get("/stars/{star}/no-dips").int_at("items.size") == 2
   })
 }
@@ -50,7 +50,7 @@ test "a watch counts against later reports, until its author withdraws it" {
     expect ann.delete("/no-dips/{night}").status() == 403
     expect ann.get("/threads/{report}").int_at("reports.0.ruled_out.window.cycle") == -17
     expect bo.delete("/no-dips/{night}").status() == 204
-    expect not ann.get("/threads/{report}").contains("ruled_out")
+    expect not ann.get("/threads/{report}").contains(`"ruled_out"`)
   })
 }
 
@@ -121,7 +121,7 @@ test "a watch of more than 200 days is refused, and rules nothing out" {
     }
 
     expect ann.get(path).int_at("items.size") == 0
-    expect not ann.get("/threads/{report}").contains("ruled_out")
+    expect not ann.get("/threads/{report}").contains(`"ruled_out"`)
     expect ann.post(path, `{"start":2460000,"end":2460200}`).status() == 201
   })
 }
@@ -135,7 +135,7 @@ test "a watch has to cover the whole length of a dip" {
     _ = add_no_dip(ann, star, 49.998, 50.002)
     _ = add_no_dip(ann, star, 49.936400001, 50.0636)
     _ = add_no_dip(ann, star, 49.9364, 50.063599999)
-    expect not ann.get(path).contains("ruled_out")
+    expect not ann.get(path).contains(`"ruled_out"`)
 
     whole = add_no_dip(ann, star, 49.9364, 50.0636)
     expect ann.get(path).text_at("reports.0.ruled_out.by") == whole

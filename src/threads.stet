@@ -70,7 +70,11 @@ spec fn Thread.follows_from(self, signal: [Report], evidence: Evidence) -> Bool 
     and @has_reports(signal, evidence.no_dips)
     and signal.all_distinct(report => report.id)
     and @has_no_dips(signal, ephemeris.of_signal(signal, evidence.no_dips), evidence.no_dips)
-    and @names_ruled_out(ephemeris.of_signal(signal, evidence.no_dips), evidence.no_dips)
+    and are_ruled_out_ids(
+      @ruled_out_ephemerides,
+      ephemeris.of_signal(signal, evidence.no_dips),
+      evidence.no_dips,
+    )
     and same_signal.are_pointers_of(@possibly_same_signal, signal, evidence.signals)
     and @has_flags(signal, evidence.nearby.neighbors)
     and @next_neighbor == evidence.nearby.next
@@ -143,10 +147,9 @@ spec fn is_ruled_out(combined: Ephemeris, watches: [NoDip]) -> Bool {
   any no_dip in watches { no_dip.content.rules_out(combined.rhythm) }
 }
 
-spec fn Thread.names_ruled_out(self, ephemerides: [Ephemeris], watches: [NoDip]) -> Bool {
+spec fn are_ruled_out_ids(ids: [Text], ephemerides: [Ephemeris], watches: [NoDip]) -> Bool {
   due = ephemerides.filter(each => is_ruled_out(each, watches))
-  @ruled_out_ephemerides.size == due.size
-    and every at in 0..due.size { due[at].reports.first()?.id == @ruled_out_ephemerides[at] }
+  ids.size == due.size and every at in 0..due.size { due[at].reports.first()?.id == ids[at] }
 }
 
 // The thread has a flag for just those neighbors on which a report agrees with one of its own.
@@ -272,13 +275,14 @@ fn Evidence.thread(self, signal: [Report]) -> Thread {
     link.agreement_is_mutual(a.content, b.content)
   }
 
-  decisive = @no_dips.filter(no_dip => rules_out_any(no_dip, signal))
+  ephemerides = ephemeris.of_signal(signal, @no_dips)
+  decisive = @no_dips.filter(no_dip => rules_out_any(no_dip, signal, ephemerides))
   Thread {
     id: signal[0].id,
     star: @star,
     reports: List.filled_by(signal.size, at => @report(signal[at], above: signal[..at])),
     no_dips: decisive.map(no_dip => NoDipView(no_dip)),
-    ruled_out_ephemerides: [],
+    ruled_out_ephemerides: ruled_out_ids(ephemerides, @no_dips),
     possibly_same_signal: same_signal.pointers(signal, @signals),
     possible_stray_light: @nearby.neighbors.filter_map(neighbor => neighbor.flag(signal)),
     next_neighbor: @nearby.next,
@@ -305,8 +309,23 @@ fn ruling(no_dip: NoDip, rhythm: Prediction) -> RuledOut? {
   RuledOut { by: no_dip.id, window }
 }
 
-fn rules_out_any(no_dip: NoDip, signal: [Report]) -> Bool {
+fn rules_out_any(no_dip: NoDip, signal: [Report], ephemerides: [Ephemeris]) -> Bool {
+  claim result == is_decisive(no_dip, signal, ephemerides)
+
   signal.any(report => ruling(no_dip, report.content.prediction()) is not none)
+    or ephemerides.any(each => ruling(no_dip, each.rhythm) is not none)
+}
+
+fn ruled_out_ids(ephemerides: [Ephemeris], watches: [NoDip]) -> List<Text> {
+  claim are_ruled_out_ids(result, ephemerides, watches)
+
+  ephemerides.filter(each => has_ruling(each, watches)).map(each => each.id())
+}
+
+fn has_ruling(combined: Ephemeris, watches: [NoDip]) -> Bool {
+  claim result == is_ruled_out(combined, watches)
+
+  first_ruling(watches, combined.rhythm) is not none
 }
 
 pub fn first_ruling(watches: [NoDip], rhythm: Prediction) -> RuledOut? {
