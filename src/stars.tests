@@ -46,6 +46,22 @@ test "a control character or a blank doesn't make a name new, or visible" {
   })
 }
 
+test "a name that could garble a terminal is refused, even if it's also taken" {
+  with_server(() => {
+    ann = sign_up("ann")
+    for name in ["a\u{1b}[2Jb", "c\nd", "e\tf", "g\u{0}h", "m\u{9b}n", "k\u{202e}l"] {
+      refused = post_star(ann, name)
+      expect refused.status() == 400 and not refused.contains(name)
+    }
+
+    expect ann.get("/stars").int_at("items.size") == 0
+    for name in ["TOI-270", "π¹ Gru"] { expect post_star(ann, name).status() == 201 }
+    expect post_star(ann, "TOI-270\n").status() == 400
+    taken = post_star(ann, "TOI\u{a0}-270")
+    expect taken.status() == 409 and taken.text_at("error") == "star_exists"
+  })
+}
+
 test "a name that was pasted from a typeset page is the same star" {
   with_server(() => {
     ann = sign_up("ann")
