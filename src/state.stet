@@ -7,8 +7,8 @@ import ./rhythm { Rhythm }
 import ./sky { Position }
 import ./watch { Watch }
 
-// Saved stars are read as this type, so it can't be narrowed. It lets an invisible name through,
-// which `POST /stars` refuses.
+// Saved stars are read as this type, so it can't be narrowed. It lets through a name that's
+// invisible or isn't safe to show, which `POST /stars` refuses.
 pub type StarName = Text
   where it.size <= 100 and not unicode.name_key(it).replace(" ", "").is_empty(),
     "must be a name of at most 100 bytes"
@@ -51,6 +51,15 @@ fn is_visible(char: Char) -> Bool {
     and not unicode.is_default_ignorable(char)
     and unicode.category(char) is not (:control | :format)
     and char != braille_blank
+}
+
+// Controls, line breaks and changes of direction can garble the text around a name. This isn't
+// `Char.is_unsafe_to_print`, which refuses more.
+pub fn is_safe_to_show(name: Str) -> Bool {
+  not name.chars.any(char => {
+    char is '\u{0}'..='\u{1f}' | '\u{7f}'..='\u{9f}' | '\u{2028}'..='\u{202e}'
+      | '\u{2066}'..='\u{2069}'
+  })
 }
 
 pub data StarIndexes {
@@ -184,6 +193,12 @@ pub State is saved_state.Stored {
 
     kept_names_are_new = tx.keeps_rule("a new star's name isn't another's", names_are_new)
     proved require kept_names_are_new
+
+    // This isn't a rule of the type, since an older board may hold such names.
+    safe_names =
+      stars.all_new_values(before.stars, star => star.name, name => is_safe_to_show(name))
+    kept_safe_names = tx.keeps_rule("a new star's name is safe to show", safe_names)
+    proved require kept_safe_names
 
     // This doesn't call the route's `may_be_corrected_in`, so a slip there can't change it too.
     only_keeper = stars.all_old_rows(before.stars, star => match star.keeper {

@@ -89,8 +89,30 @@ test "a new star's name isn't another's" {
   expect not is_allowed("bo", state => add_star(edit state, "VE\u{a0}GA", "bo"))
   expect not is_allowed(
     "bo",
-    state => for name in ["a 1", "a\t1"] { add_star(edit state, name, "bo") },
+    state => for name in ["a 1", "a\u{2009}1"] { add_star(edit state, name, "bo") },
   )
+}
+
+test "a name is safe to show unless it has a control, a line break or a change of direction" {
+  // A mark has a direction, as a letter does, and doesn't change that of the text after it.
+  marks: List<Char> = ['\u{61c}', '\u{200e}', '\u{200f}']
+  kinds = ["Control", "Line_Separator", "Paragraph_Separator", "Bidi_Control"]
+  refused = Set.of(kinds.flat_map(kind => chars_with(kind)).filter(char => not marks.has(char)))
+  for code in 0..=0x10_ffff {
+    char = Char.of(u32(code)) else continue
+    expect is_safe_to_show("π{char}1") == not refused.has(char)
+  }
+}
+
+test "a new star's name is safe to show, and a star that was saved with another can be corrected" {
+  expect broken_rule(sample_state(), "bo", state => add_star(edit state, "c\nd", "bo"))
+    == "a new star's name is safe to show"
+
+  var before = sample_state()
+  add_star(edit before, "c\nd", "bo")
+  expect broken_rule(before, "bo", state => {
+    _ = state.stars.update("c\nd", it => { it.position.ra = 1 })
+  }) is none
 }
 
 test "stars that were saved under one name, or an invisible one, are kept and can be corrected" {
