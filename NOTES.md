@@ -26,6 +26,7 @@ None.
 - Anyone may join. Every member sees every post and its author's name, but not what others follow.
 - A member's name takes up to 64 bytes, is unique apart from case, and can't be "." or "..". Members who joined with characters that are no longer allowed keep their names, and can log in and post. A name that only looks like another is allowed, as "Ian" is beside "lan".
 - A star's name takes up to 100 bytes, and is unique apart from case, spaces of any kind, invisible characters, the kind of dash or minus, and raised, wide or styled forms such as "¹". It needs a visible character. Letters of different scripts stay different, even if they look alike. Two catalog names for one star count as two nearby stars. So do two spellings of one name that an older board holds, and a search finds both.
+- A star that an older board holds keeps its name, and is still sent under it, even if that has a character that a new name can't. A search may have such characters, and ignores them.
 - The member who adds a star is its keeper, and only they can correct its position or remove it. Once they've left, nobody can remove it until the next member to correct it becomes its keeper. Nothing limits the number of stars on the board.
 - A keeper can't remove a star while another member has a post on it, since that would break rule 6. A removed star's posts and follows go with it, and count toward nobody's limits. Its followers aren't told, and `DELETE /follows/:id` gets 204 for it, as for any unknown star. Its name is free, and a star that takes it starts afresh.
 - A list goes on from its `next` even if that star has been removed, but the removed star's own lists get 404.

@@ -49,7 +49,7 @@ All but `/join`, `/login` and `/healthz` need a member's token.
 |-|-|
 | `POST /join`, `POST /login` | Takes `name` and `password`, and returns a `token`. A new name may have only ASCII letters and digits, `.`, `_` and `-`, and any other gets 400 `bad_name` |
 | `POST /logout`, `DELETE /me` | Ends the session, or the account |
-| `POST /stars` | Adds a star, with its `name` and its `position` of `ra` and `dec` in degrees |
+| `POST /stars` | Adds a star, with its `name` and its `position` of `ra` and `dec` in degrees. A name with a control character, a line break or a change of direction gets 400, even if it's also taken. Those are U+0000–U+001F, U+007F–U+009F, U+2028–U+202E and U+2066–U+2069 |
 | `GET /stars?name=`, `GET /stars/:id` | Finds stars by the start of their name, or shows one |
 | `PUT /stars/:id/position` | Corrects `ra` and `dec` |
 | `DELETE /stars/:id` | Removes a star that you keep, with your posts on it and everyone's follows of it, and frees its name. It gets 409 `others_posted` while another member has a post on it |
@@ -143,7 +143,7 @@ This has limits too:
 
 **Members**
 - Nobody can post under another member's account or name, withdraw another's post, or edit any post.
-- Nobody can change a star that another member keeps, rename a star, or add one under a name that's taken.
+- Nobody can change a star that another member keeps, rename a star, or add one under a name that's taken or isn't safe to show. Which characters aren't safe is only tested.
 - Nobody can change another member's follows, except by removing the star that they follow.
 - A new post or follow is of a star on the board, and a new watch is at most 200 days long.
 - A member's feed doesn't depend on what anyone else follows.

@@ -28,7 +28,7 @@ test "a name that was pasted with another kind of space is the same star" {
       "\u{feff}",
     ] {
       name = "TIC{space}1"
-      expect post_star(ann, name).status() == 409
+      expect post_star(ann, name).status() == if space is "\t" | "\n" { 400 } else { 409 }
       expect ann.get("/stars?name={name.percent_encode()}").text_at("items.0.id") == star
       expect post_star(ann, space).status() == 400
     }
@@ -39,8 +39,14 @@ test "a control character or a blank doesn't make a name new, or visible" {
   with_server(() => {
     ann = sign_up("ann")
     _ = post_star(ann, "TIC 1")
-    for unseen in ["\u{0}", "\u{1}", "\u{7f}", "\u{fff9}", "\u{2800}"] {
-      expect post_star(ann, "TIC{unseen}1").status() == 409
+    for (unseen, status) in [
+      ("\u{0}", 400),
+      ("\u{1}", 400),
+      ("\u{7f}", 400),
+      ("\u{fff9}", 409),
+      ("\u{2800}", 409),
+    ] {
+      expect post_star(ann, "TIC{unseen}1").status() == status
       expect post_star(ann, unseen).status() == 400
     }
   })
@@ -77,7 +83,11 @@ test "a name that was pasted from a typeset page is the same star" {
 
 test "of those who add one star at the same time, just one succeeds" {
   with_server(() => {
-    tries = [(sign_up("ann"), "TIC 1"), (sign_up("bo"), "tic\u{a0}1"), (sign_up("cy"), "TIC\t1")]
+    tries = [
+      (sign_up("ann"), "TIC 1"),
+      (sign_up("bo"), "tic\u{a0}1"),
+      (sign_up("cy"), "TIC\u{2009}1"),
+    ]
     statuses = simulate(
       only: [],
       () => tasks.map(tries, ((member, name)) => post_star(member, name).status()),
