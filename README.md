@@ -166,7 +166,7 @@ src/board.tests draws small boards, with withdrawals, removed stars, members who
 - Who a star's keeper is: the member who added it, or the first to correct it after its keeper left.
 - That a keeper's removal is accepted when nobody else has a post on the star, that it's whole or not at all in a crash, and that its reply doesn't give away a follower.
 - That a removed star is in no list or flag, that lists go on from its `next`, and that its name is free. test/limits.stet checks the room that it gives back.
-- That an older board opens, with its members' names and its long watches, and that its stars can be removed. test/old_board.stet runs the server on one.
+- That an older board opens, with its members' and stars' names and its long watches, and that its stars can be removed. test/old_board.stet and test/old_name.stet each run the server on one.
 - That accepted posts survive crashes and power failures, and accepted reports disk faults too.
 
 Quotas, the ranges of numbers and that a watch is over are checked at run time. NOTES.md lists them.

@@ -1,0 +1,2 @@
+
+1035077006 6015 13 2 3904
