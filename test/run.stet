@@ -31,8 +31,10 @@ data Thread {
   possible_stray_light: List<Flag>,
 }
 
+data Stars is Json { items: List<Saved> }
 data Threads is Json { items: List<Thread> }
-data Forecast is Json { items: List<Saved>, next: Text? }
+data Ephemeris { more_windows: Int }
+data Forecast is Json { items: List<Ephemeris>, next: Text? }
 
 const member_count = 10
 const posts_per_member = 50
@@ -151,6 +153,20 @@ fn read_long_forecast(follower: web.Client, members: [web.Client]) {
   }
 }
 
+// A slow star has an ephemeris for each report, and its neighbors are the other slow stars. Every
+// link to those has ambiguous timing, so its flags compare every pair.
+fn read_slow_star(follower: web.Client) {
+  star = follower.get_json<Stars>("/follows?limit=1").items[0].id
+  [thread] =
+    follower.get_json<Threads>("/stars/{star}/threads").items else panic("there isn't one thread")
+  if thread.possible_stray_light.size != 4 { panic("a slow neighbor isn't flagged") }
+
+  page = follower.get_json<Forecast>("/forecast?start=2400000&end=2500000&limit=50")
+  if page.items.count(each => each.more_windows == 9_980) != 50 {
+    panic("the windows of the longest forecast aren't all counted")
+  }
+}
+
 fn main() {
   url = settings.url("URL") else panic("URL isn't set")
   var server = start()
@@ -172,7 +188,9 @@ fn main() {
 
   read_crowded_feed(members[0], sign_in(url, "/join", "pest"))
   read_star_of_guesses(members)
-  read_long_forecast(sign_in(url, "/join", "follower"), members)
+  follower = sign_in(url, "/join", "follower")
+  read_long_forecast(follower, members)
+  read_slow_star(follower)
 
   stop(server)
 }
