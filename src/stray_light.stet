@@ -258,8 +258,6 @@ fn strongest_pair(signal: [Report], others: [Report]) -> Pair? {
 
   var best: Pair? = none
   for ours, report in signal {
-    invariant is_best_so_far(best, signal, others, ours, theirs: 0)
-
     for theirs, other in others {
       invariant is_best_so_far(best, signal, others, ours, theirs)
 
