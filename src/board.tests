@@ -5,7 +5,7 @@ import server/scenarios { Reply, TestClient, power_loss, start, wait }
 import ./model { Board, Content, Ephemeris, Follow, NoDip, Post, Report, Star, Thread }
 import ./rhythm { Days, Period, Rhythm, Uncertainty }
 import ./samples { on_day, rhythm_of }
-import ./scenes { add_star, dates, post_report, sign_up, with_server }
+import ./scenes { add_star, dates, post_report, read, read_all, sign_up, with_server }
 import ./sky { Position }
 import ./watch { Watch }
 
@@ -148,46 +148,24 @@ fn Scene.leave_and_rejoin(edit self) {
   @members[1] = sign_up(name)
 }
 
-// A field that the model doesn't know of fails the test.
-fn read<T: Json + Owned>(reply: Reply) -> T { json.decode_strict<T>(reply.body) }
-
-data Page<T> { items: List<T>, next: Text? }
-Page<T: Json> is Json
-
-fn read_pages<T: Json + Copy + Owned>(
-  client: TestClient,
-  path: Str,
-  limit: Int,
-  query: Str = "",
-) -> List<T> {
-  var items = List<T>(), from = ""
-  loop {
-    page = read<Page<T>>(client.get("{path}?limit={limit}&from={from}&{query}"))
-    expect page.items.size <= limit
-    items.extend(page.items)
-    from = page.next else return items
-    expect page.items.size == limit
-  }
-}
-
 fn Scene.compare(edit self) {
   (reader, limit) = (pick(edit @rng, @members), pick(edit @rng, [1, 2, 3, 50]))
   day = Days(0.25) * (@rng.below(160) - 60)
   length = Days(pick(edit @rng, [1, 6, 60]))
   (span, query) =
     (Watch { start: on_day(day), end: on_day(day + length) }, dates(day, day + length))
-  expect read_pages<Star>(reader, "/stars", limit) == @board.stars.sorted_by(star => star.name[..])
+  expect read_all<Star>(reader, "/stars", limit) == @board.stars.sorted_by(star => star.name[..])
   for member in @members {
-    expect read_pages<Star>(member, "/follows", limit) == @board.followed_by(member.name)
-    expect read_pages<Thread>(member, "/feed", limit) == @board.feed_of(member.name)
-    expect read_pages<Ephemeris>(member, "/forecast", limit, query)
+    expect read_all<Star>(member, "/follows", limit) == @board.followed_by(member.name)
+    expect read_all<Thread>(member, "/feed", limit) == @board.feed_of(member.name)
+    expect read_all<Ephemeris>(member, "/forecast", limit, query)
       == @board.forecast_of(member.name, span)
   }
 
   for star in @board.stars {
     threads = @board.threads_on(star)
-    expect read_pages<Thread>(reader, "/stars/{star.id}/threads", limit) == threads
-    expect read_pages<NoDip>(reader, "/stars/{star.id}/no-dips", limit) == @board.no_dips_on(star)
+    expect read_all<Thread>(reader, "/stars/{star.id}/threads", limit) == threads
+    expect read_all<NoDip>(reader, "/stars/{star.id}/no-dips", limit) == @board.no_dips_on(star)
     for report in @board.linked_reports_on(star) {
       expect read<Report>(reader.get("/reports/{report.id}")) == report
       expect read<Thread>(reader.get("/threads/{report.id}"))
@@ -196,7 +174,7 @@ fn Scene.compare(edit self) {
 
     for thread in threads {
       path = "/threads/{pick(edit @rng, thread.reports).id}/ephemerides"
-      expect read_pages<Ephemeris>(reader, path, limit, query)
+      expect read_all<Ephemeris>(reader, path, limit, query)
         == model.ephemerides(thread, @board.no_dips_on(star), span)
     }
   }

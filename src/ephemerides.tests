@@ -2,13 +2,13 @@ import server/scenarios { TestClient, anonymous }
 import ./model
 import ./samples { bad_dates, rhythm_of, two_periods }
 import ./scenes {
-  add_no_dip, add_reports, add_star, dates, get_ephemerides, partial, sign_up, whole, with_server,
+  add_no_dip, add_reports, add_star, dates, partial, read_page, sign_up, whole, with_server,
 }
 
 with scenarios
 
 fn of_thread(client: TestClient, report: Str, query: Str = "") -> List<model.Ephemeris> {
-  get_ephemerides(client, "/threads/{report}/ephemerides?{query}")
+  read_page<model.Ephemeris>(client, "/threads/{report}/ephemerides?{query}")
 }
 
 test "reports of one period are combined, and double the period stands apart" {

@@ -1,18 +1,12 @@
 import server/scenarios { TestClient, anonymous }
 import server/two_worlds
-import ./scenes { add_no_dip, add_report, add_star, dates, sign_up, with_server }
+import ./model
+import ./scenes { add_no_dip, add_report, add_star, dates, read_all, sign_up, with_server }
 
 with scenarios
 
-// Returns the ids of the feed's threads, from all of its pages.
-fn read_feed(client: TestClient, limit: Int = 20) -> List<Text> {
-  var ids = List<Text>(), from = ""
-  loop {
-    page = client.get("/feed?limit={limit}&from={from}")
-    for at in 0..page.int_at("items.size") { ids.push(page.text_at("items.{at}.id")) }
-    if page.json_at("next") == "null" { return ids }
-    from = page.text_at("next")
-  }
+fn feed_ids(client: TestClient, limit: Int = 20) -> List<Text> {
+  read_all<model.Thread>(client, "/feed", limit).map(thread => thread.id)
 }
 
 test "a follower gets one thread for a signal, with its no-dips, until they unfollow" {
@@ -21,17 +15,17 @@ test "a follower gets one thread for a signal, with its no-dips, until they unfo
     star = add_star(ann, "Vega")
     for _ in 0..2 { expect bo.put("/follows/{star}", "").status() == 204 }
     expect bo.get("/follows").text_at("items.0.name") == "Vega"
-    expect read_feed(bo).is_empty()
+    expect feed_ids(bo).is_empty()
 
     whole = add_report(ann, star, period: 10, day: 0)
     _ = add_report(ann, star, period: 5, day: 0)
     _ = add_report(ann, add_star(ann, "Deneb"), period: 7, day: 0)
     night = add_no_dip(ann, star, 14.9, 15.1)
-    expect read_feed(bo) == [whole] and read_feed(ann).is_empty()
+    expect feed_ids(bo) == [whole] and feed_ids(ann).is_empty()
     expect bo.get("/feed").text_at("items.0.no_dips.0.id") == night
 
     expect bo.delete("/follows/{star}").status() == 204
-    expect read_feed(bo).is_empty()
+    expect feed_ids(bo).is_empty()
     expect bo.put("/follows/nothing", "").status() == 404
   })
 }
@@ -45,10 +39,10 @@ test "the star with the latest post comes first, whatever the size of a page" {
     b = add_report(ann, deneb, period: 10, day: 0)
     c = add_report(ann, vega, period: 7, day: 0)
     d = add_report(ann, deneb, period: 7, day: 0)
-    for limit in 1..=5 { expect read_feed(ann, limit) == [b, d, a, c] }
+    for limit in 1..=5 { expect feed_ids(ann, limit) == [b, d, a, c] }
 
     _ = add_no_dip(ann, vega, 9, 11)
-    expect read_feed(ann) == [a, c, b, d]
+    expect feed_ids(ann) == [a, c, b, d]
   })
 }
 

@@ -4,14 +4,14 @@ import ./posts { Post }
 import ./rhythm { Days, Period }
 import ./samples { bad_dates, on_day, rhythm_of, two_periods }
 import ./scenes {
-  add_followed_star, add_no_dip, add_reports, add_star, dates, get_ephemerides, partial, sign_up,
-  whole, window, with_server,
+  add_followed_star, add_no_dip, add_reports, add_star, dates, partial, read_page, sign_up, whole,
+  window, with_server,
 }
 import ./sky { Position }
 import ./state { Star }
 
 fn forecast_of(client: TestClient, start: Days, end: Days) -> List<Ephemeris> {
-  get_ephemerides(client, "/forecast?{dates(start, end)}")
+  read_page<Ephemeris>(client, "/forecast?{dates(start, end)}")
 }
 
 test "a follower is told when to watch, and seeing no dip then rules out just the ephemeris"
@@ -27,7 +27,7 @@ test "a follower is told when to watch, and seeing no dip then rules out just th
     expect forecast_of(ann, 1410, 1410.2).is_empty()
 
     night = add_no_dip(bob, star, 1410, 1410.2)
-    missed = get_ephemerides(bob, "/threads/{ids[0]}/ephemerides?{dates(1399, 1422)}")[0]
+    missed = read_page<Ephemeris>(bob, "/threads/{ids[0]}/ephemerides?{dates(1399, 1422)}")[0]
     expect missed.ruled_out
         == model.RuledOut { by: night, window: window(41, 1410.0023, 1410.1387) }
       and missed.windows.is_empty()
@@ -49,7 +49,7 @@ test "a follower is told when to watch, and seeing no dip then rules out just th
 
 // Returns what the forecast has for a member who follows one thread, whose own list has to agree.
 fn planned(client: TestClient, thread: Str, start: Days, end: Days) -> List<Ephemeris> {
-  listed = get_ephemerides(client, "/threads/{thread}/ephemerides?{dates(start, end)}")
+  listed = read_page<Ephemeris>(client, "/threads/{thread}/ephemerides?{dates(start, end)}")
   expect forecast_of(client, start, end) == listed.filter(each => not each.windows.is_empty())
   forecast_of(client, start, end)
 }
@@ -156,7 +156,7 @@ fn board_of(stars: [List<Period>]) -> State {
   state
 }
 
-fn read_pages(state: State, limit: pages.PageSize, max_posts: Size) -> List<List<Text>> {
+fn ids_by_page(state: State, limit: pages.PageSize, max_posts: Size) -> List<List<Text>> {
   night = Watch { start: on_day(69.5), end: on_day(70.5) }
   var found = List<List<Text>>(), from = ""
   loop {
@@ -168,10 +168,10 @@ fn read_pages(state: State, limit: pages.PageSize, max_posts: Size) -> List<List
 
 test "a page stops short after enough posts, and the pages together miss and repeat nothing" {
   state = board_of([[11, 13], [], [11, 13], [10, 7, 5], [11], [7]])
-  expect read_pages(state, 20, max_posts: 2) == [[], [], ["s3r0", "s3r2", "s3r1"], ["s5r0"]]
+  expect ids_by_page(state, 20, max_posts: 2) == [[], [], ["s3r0", "s3r2", "s3r1"], ["s5r0"]]
 
   (limit, max_posts) = (each(1..6), each(1..11))
-  all = read_pages(state, limit, max_posts)
+  all = ids_by_page(state, limit, max_posts)
   expect all.flat_map(page => page) == ["s3r0", "s3r2", "s3r1", "s5r0"]
   expect all.all(page => page.size <= limit)
 }

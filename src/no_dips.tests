@@ -1,8 +1,8 @@
-import json { Json }
 import server/scenarios { TestClient }
+import ./model { Ephemeris, Thread }
 import ./samples { rhythm_of }
 import ./scenes {
-  add_followed_star, add_no_dip, add_report, add_star, dates, get_ephemerides, post_report, sign_up,
+  add_followed_star, add_no_dip, add_report, add_star, dates, post_report, read, read_page, sign_up,
   whole, with_server,
 }
 
@@ -54,18 +54,15 @@ test "a watch counts against later reports, until its author withdraws it" {
   })
 }
 
-data Posted { id: Text }
-data Shown is Json { no_dips: List<Posted>, ruled_out_ephemerides: List<Text> }
-
 // Returns the ids of the no-dips and ruled-out ephemerides of a member's only thread, which has to
 // be the same wherever it's read.
 fn rulings(client: TestClient, star: Str, thread_id: Str) -> (List<Text>, List<Text>) {
-  thread = client.get("/threads/{thread_id}").body
+  thread = client.get("/threads/{thread_id}")
   for list in ["/feed", "/stars/{star}/threads"] {
-    expect client.get(list).body == "\{\"items\":[{thread}],\"next\":null}"
+    expect client.get(list).body == "\{\"items\":[{thread.body}],\"next\":null}"
   }
 
-  shown = json.decode<Shown>(thread)
+  shown = read<Thread>(thread)
   (shown.no_dips.map(no_dip => no_dip.id), shown.ruled_out_ephemerides)
 }
 
@@ -76,14 +73,14 @@ test "a thread has the no-dips that rule out its ephemeris, though its reports s
     (a, b) =
       (add_report(ann, star, period: 10, day: 0), add_report(ann, star, period: 10.0019, day: 0))
     (combined, forecast) = ("/threads/{a}/ephemerides", "/forecast?{dates(1409, 1411)}")
-    expect get_ephemerides(ann, combined).map(each => each.reports) == [[b, a]]
+    expect read_page<Ephemeris>(ann, combined).map(each => each.reports) == [[b, a]]
     before = ann.get("/threads/{a}")
 
     first = add_no_dip(ann, star, 1410.11, 1410.16)
     _ = add_no_dip(ann, star, 1403, 1404)
     third = add_no_dip(ann, star, 1400.1, 1400.16)
-    expect get_ephemerides(ann, combined)[0].ruled_out?.by == first
-    expect get_ephemerides(ann, forecast).is_empty()
+    expect read_page<Ephemeris>(ann, combined)[0].ruled_out?.by == first
+    expect read_page<Ephemeris>(ann, forecast).is_empty()
     expect ann.get("/threads/{a}").int_at("no_dips.size") == 2
     expect rulings(ann, star, a) == ([first, third], [b])
     expect ann.get("/threads/{a}").json_at("reports") == before.json_at("reports")
@@ -91,7 +88,7 @@ test "a thread has the no-dips that rule out its ephemeris, though its reports s
 
     expect ann.delete("/reports/{b}").status() == 204
     expect rulings(ann, star, a) == ([], [])
-    expect get_ephemerides(ann, forecast).map(each => (each.reports, each.windows))
+    expect read_page<Ephemeris>(ann, forecast).map(each => (each.reports, each.windows))
       == [([a], [whole(141, 1409.849, 1410.151)])]
   })
 }

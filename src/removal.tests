@@ -2,10 +2,11 @@
 import tasks
 import server/scenarios { TestClient, anonymous, kill, power_loss, start }
 import server/two_worlds
+import ./model { Ephemeris, NoDip, Star, Thread }
 import ./samples { rhythm_of }
 import ./scenes {
-  add_no_dip, add_report, add_star, add_toi, dates, get_ephemerides, post_report, post_star,
-  sign_up, whole, with_server,
+  add_no_dip, add_report, add_star, add_toi, dates, post_report, post_star, read_page, sign_up,
+  whole, with_server,
 }
 
 with scenarios
@@ -14,10 +15,13 @@ fn report_on(client: TestClient, star: Str) -> Text { add_report(client, star, p
 
 fn remove(keeper: TestClient, star: Str) { expect keeper.delete("/stars/{star}").status() == 204 }
 
-// Returns one field of each item on a page.
-fn list(client: TestClient, path: Str, field: Str = "id") -> List<Text> {
-  page = client.get(path)
-  List.filled_by(page.int_at("items.size"), at => page.text_at("items.{at}.{field}"))
+// Returns the star that each item on a page is, or is about.
+fn stars_on(client: TestClient, path: Str) -> List<Star> {
+  if path.starts_with("/feed") {
+    return read_page<Thread>(client, path).map(thread => thread.star)
+  }
+
+  read_page<Star>(client, path)
 }
 
 test "a removed star's posts are gone for good, and one that takes its name starts afresh" {
@@ -44,9 +48,9 @@ test "a removed star's posts are gone for good, and one that takes its name star
     added = post_star(bob, "toi-207", ra: 68.4155, dec: -51.9562)
     id = added.text_at("id")
     expect added.status() == 201 and id != star
-    for path in ["/stars/{id}/threads", "/stars/{id}/no-dips", "/follows"] {
-      expect list(bob, path).is_empty()
-    }
+    expect read_page<Thread>(bob, "/stars/{id}/threads").is_empty()
+    expect read_page<NoDip>(bob, "/stars/{id}/no-dips").is_empty()
+    expect read_page<Star>(bob, "/follows").is_empty()
   })
 }
 
@@ -83,14 +87,14 @@ test "a forecast goes on from a star that was removed" {
     (ann, bob) = (sign_up("ann"), sign_up("bob"))
     stars = add_followed_stars(ann, bob)
     path = "/forecast?{dates(1409, 1411)}&limit=1"
-    expect list(bob, path, "star.name") == ["X"]
+    expect read_page<Ephemeris>(bob, path).map(each => each.star.name) == ["X"]
     rest = "{path}&from={bob.get(path).text_at("next")}"
 
     for star in stars[..2] { remove(ann, star) }
-    expect get_ephemerides(bob, rest).map(each => (each.star.id, each.windows))
+    expect read_page<Ephemeris>(bob, rest).map(each => (each.star.id, each.windows))
       == [(stars[2], [whole(141, 1409.849, 1410.151)])]
     expect bob.get(rest).json_at("next") == "null"
-    expect list(bob, "/follows", "name") == ["Z"] and list(bob, "/feed", "star.name") == ["Z"]
+    for list in ["/follows", "/feed"] { expect stars_on(bob, list).map(star => star.name) == ["Z"] }
   })
 }
 
@@ -98,14 +102,14 @@ test "the search, the follows and the feed go on from a star that was removed" {
   with_server(() => {
     (ann, bob) = (sign_up("ann"), sign_up("bob"))
     _ = add_followed_stars(ann, bob)
-    (path, field) = each(("/stars", "id"), ("/follows", "id"), ("/feed", "star.id"))
-    all = list(bob, path, field)
+    path = each("/stars", "/follows", "/feed")
+    all = stars_on(bob, path)
     next = bob.get("{path}?limit=2").text_at("next")
 
     // That's the star before the cursor, or the one after it.
     removed = all[each(1, 2)]
-    remove(ann, removed)
-    expect list(bob, "{path}?from={next}", field) == all[2..].filter(id => id != removed)
+    remove(ann, removed.id)
+    expect stars_on(bob, "{path}?from={next}") == all[2..].filter(star => star != removed)
   })
 }
 
@@ -166,7 +170,7 @@ test "a post that races a removal either saves the star or is refused, and no fo
     expect (statuses[0], statuses[1]) == if is_there { (409, 201) } else { (204, 404) }
     expect statuses[3] == 200
     for path in ["/follows", "/feed"] {
-      expect list(cy, path).size == if is_there { 1 } else { 0 }
+      expect stars_on(cy, path).size == if is_there { 1 } else { 0 }
     }
   })
 }

@@ -2,7 +2,7 @@
 import json { Json }
 import server/scenarios { Reply, TestClient, anonymous, as_user }
 import ./main
-import ./model { DueWindow, Ephemeris, Window }
+import ./model { DueWindow, Window }
 import ./rhythm { Days, Period, Rhythm }
 import ./samples { on_day, rhythm_of }
 import ./sky { Declination, Position, RightAscension }
@@ -79,9 +79,30 @@ pub fn partial(cycle: Int, start: Days, end: Days) -> DueWindow {
   DueWindow { ..whole(cycle, start, end), is_partial: true }
 }
 
-data Ephemerides is Json { items: List<Ephemeris> }
+// A field that the type doesn't know of fails the test.
+pub fn read<T: Json + Owned>(reply: Reply) -> T { json.decode_strict<T>(reply.body) }
 
-// Returns the first page.
-pub fn get_ephemerides(client: TestClient, path: Str) -> List<Ephemeris> {
-  json.decode<Ephemerides>(client.get(path).body).items
+data Page<T> { items: List<T>, next: Text? }
+Page<T: Json> is Json
+
+// Returns the items on one page of a list.
+pub fn read_page<T: Json + Copy + Owned>(client: TestClient, path: Str) -> List<T> {
+  read<Page<T>>(client.get(path)).items
+}
+
+// Returns the items on all of a list's pages. Each page but the last has to be full.
+pub fn read_all<T: Json + Copy + Owned>(
+  client: TestClient,
+  path: Str,
+  limit: Int = 20,
+  query: Str = "",
+) -> List<T> {
+  var items = List<T>(), from = ""
+  loop {
+    page = read<Page<T>>(client.get("{path}?limit={limit}&from={from}&{query}"))
+    expect page.items.size <= limit
+    items.extend(page.items)
+    from = page.next else return items
+    expect page.items.size == limit
+  }
 }

@@ -1,8 +1,9 @@
 import tasks
 import server/scenarios { TestClient }
+import ./model
 import ./rhythm { Days, Period, Uncertainty }
 import ./samples { rhythm_of }
-import ./scenes { add_report, add_star, post_report, sign_up, with_server }
+import ./scenes { add_report, add_star, post_report, read_page, sign_up, with_server }
 
 with scenarios
 
@@ -82,18 +83,18 @@ fn Lettered.letter(self, id: Str) -> Text {
   "ABCDEFGH"[at..at + 1]
 }
 
-fn Lettered.read(self) -> List<Thread> {
-  json.decode<Page<Thread>>(@member.get("/stars/{@star}/threads").body).items
+fn Lettered.shown(self) -> List<model.Thread> {
+  read_page<model.Thread>(@member, "/stars/{@star}/threads")
 }
 
 fn Lettered.threads(self) -> List<Text> {
-  @read().map(thread => thread.reports.map(report => @letter(report.id)).join(""))
+  @shown().map(thread => thread.reports.map(report => @letter(report.id)).join(""))
 }
 
 // Each thread's `possibly_same_signal`. "B: A 1:2 C" points to thread B, by a link from A to C, and
 // a question mark after the ratio means that the timing is ambiguous.
 fn Lettered.pointers(self) -> List<List<Text>> {
-  @read().map(thread => thread.possibly_same_signal.map(pointer => {
+  @shown().map(thread => thread.possibly_same_signal.map(pointer => {
     ratio = pointer.link.ratio + if pointer.link.is_timing_ambiguous { "?" } else { "" }
     "{@letter(pointer.thread)}: {@letter(pointer.report)} {ratio} {@letter(pointer.link.report)}"
   }))
@@ -157,8 +158,8 @@ test "ambiguous timing puts a rough report in a thread only at 1:1" {
 
     star.post((5.67, 0.06), day: -700)
     expect star.threads() == ["AC", "B"]
-    expect star.read()[0].reports[1].link
-      == LinkView { report: star.ids[0], ratio: "1:1", is_timing_ambiguous: true }
+    expect star.shown()[0].reports[1].link
+      == model.Link { report: star.ids[0], ratio: "1:1", is_timing_ambiguous: true }
   })
 }
 
@@ -170,7 +171,7 @@ test "guesses from one dip share a thread, which has the oldest one's id" {
       star.post((Days(period.0), Days(period.1)), day: 0)
     }
 
-    expect star.threads() == ["ABC"] and star.read()[0].id == star.ids[0]
+    expect star.threads() == ["ABC"] and star.shown()[0].id == star.ids[0]
     expect star.pointers() == [[]]
   })
 }
