@@ -1,14 +1,12 @@
 import server/scenarios { TestClient, anonymous }
 import ./model { Ephemeris }
-import ./posts { Post }
 import ./rhythm { Days, Period }
+import ./rows { put_star, report }
 import ./samples { bad_dates, on_day, rhythm_of, two_periods }
 import ./scenes {
   add_followed_star, add_no_dip, add_reports, add_star, dates, partial, read_page, sign_up, whole,
   window, with_server,
 }
-import ./sky { Position }
-import ./state { Star }
 
 fn forecast_of(client: TestClient, start: Days, end: Days) -> List<Ephemeris> {
   read_page<Ephemeris>(client, "/forecast?{dates(start, end)}")
@@ -134,22 +132,10 @@ fn board_of(stars: [List<Period>]) -> State {
   var state = State {}
   for number, periods in stars {
     star = "s{number}"
-    state.stars.insert(star, Star {
-      name: star,
-      position: Position { ra: 0, dec: 0 },
-      keeper: none,
-    })
-
+    put_star(edit state, star, "ann")
     state.follows.put(("ann", star), ())
     for at, period in periods {
-      content = rhythm_of((period, 0), (0, 0))
-      state.reports.insert("{star}r{at}", Post {
-        star,
-        author: "ann",
-        author_name: "ann",
-        posted_at: Moment.epoch(),
-        content,
-      })
+      state.reports.insert("{star}r{at}", report("ann", star, period))
     }
   }
 

@@ -3,7 +3,7 @@
 
 import server/members
 import ./posts { Post }
-import ./samples { rhythm_of }
+import ./rows { no_dip, put_star, report }
 
 // Returns whether the rules let `user_id` make this edit to `sample_state()`.
 fn is_allowed(user_id: Str, make_edit: fn(edit State)) -> Bool {
@@ -19,25 +19,11 @@ fn broken_rule(before: State, user_id: Str, make_edit: fn(edit State)) -> Text? 
 
 fn sample_state() -> State {
   var state = State {}
-  add_star(edit state, "vega", "ann")
+  put_star(edit state, "vega", "ann")
   state.reports.put("hers", report("ann", "vega"))
-  state.no_dips.put("hers", no_dip("ann"))
+  state.no_dips.put("hers", no_dip("ann", "vega"))
   state.follows.put(("ann", "vega"), ())
   state
-}
-
-fn report(author: Str, star: Str) -> Post<Rhythm> {
-  content = rhythm_of((10, 0), (0, 0))
-  Post { star, author, author_name: author, posted_at: Moment.epoch(), content }
-}
-
-fn no_dip(author: Str) -> Post<Watch> {
-  content = Watch { start: 2_460_000, end: 2_460_001 }
-  Post { star: "vega", author, author_name: author, posted_at: Moment.epoch(), content }
-}
-
-fn add_star(edit state: State, name: Str, keeper: Str) {
-  state.stars.put(name, Star { name, position: Position { ra: 0, dec: 0 }, keeper })
 }
 
 expect name_key(" TIC  123") == name_key("tic123")
@@ -85,11 +71,11 @@ test "a raised, wide or styled character in a name is the plain one" {
 }
 
 test "a new star's name isn't another's" {
-  expect is_allowed("bo", state => add_star(edit state, "vega 2", "bo"))
-  expect not is_allowed("bo", state => add_star(edit state, "VE\u{a0}GA", "bo"))
+  expect is_allowed("bo", state => put_star(edit state, "vega 2", "bo"))
+  expect not is_allowed("bo", state => put_star(edit state, "VE\u{a0}GA", "bo"))
   expect not is_allowed(
     "bo",
-    state => for name in ["a 1", "a\u{2009}1"] { add_star(edit state, name, "bo") },
+    state => for name in ["a 1", "a\u{2009}1"] { put_star(edit state, name, "bo") },
   )
 }
 
@@ -105,11 +91,11 @@ test "a name is safe to show unless it has a control, a line break or a change o
 }
 
 test "a new star's name is safe to show, and a star that was saved with another can be corrected" {
-  expect broken_rule(sample_state(), "bo", state => add_star(edit state, "c\nd", "bo"))
+  expect broken_rule(sample_state(), "bo", state => put_star(edit state, "c\nd", "bo"))
     == "a new star's name is safe to show"
 
   var before = sample_state()
-  add_star(edit before, "c\nd", "bo")
+  put_star(edit before, "c\nd", "bo")
   expect broken_rule(before, "bo", state => {
     _ = state.stars.update("c\nd", it => { it.position.ra = 1 })
   }) is none
@@ -117,7 +103,7 @@ test "a new star's name is safe to show, and a star that was saved with another 
 
 test "stars that were saved under one name, or an invisible one, are kept and can be corrected" {
   var before = sample_state()
-  for name in ["ve\u{a0}ga", "\u{200b}"] { add_star(edit before, name, "bo") }
+  for name in ["ve\u{a0}ga", "\u{200b}"] { put_star(edit before, name, "bo") }
   twin = before.star("ve\u{a0}ga")
   expect not before.stars.has_conflict("ve\u{a0}ga", twin)
 
@@ -134,7 +120,7 @@ test "a star is never renamed" {
 }
 
 test "only its keeper can change a star that has one" {
-  expect is_allowed("ann", state => add_star(edit state, "vega", "bo"))
+  expect is_allowed("ann", state => put_star(edit state, "vega", "bo"))
 
   var before = State {}, tx = saved_state.fake_tx("bo", Moment.epoch())
   ann = members.add_account(edit tx, "ann", members.no_password(), database).to_member().id
@@ -143,16 +129,16 @@ test "only its keeper can change a star that has one" {
     members.remove_account(edit tx, ann, members.allowed_by_app(), database)
   }
 
-  add_star(edit before, "vega", ann)
+  put_star(edit before, "vega", ann)
   var after = copy before
-  add_star(edit after, "vega", "bo")
+  put_star(edit after, "vega", "bo")
   saved_state.run_rules(before, after, edit tx)
   expect (tx.broken_rule is none) == has_left
 }
 
 test "only its keeper can remove a star, so nobody can if it has none" {
   var before = sample_state()
-  add_star(edit before, "deneb", "ann")
+  put_star(edit before, "deneb", "ann")
   expect broken_rule(before, "ann", state => state.remove_star("deneb")) is none
   expect broken_rule(before, "bo", state => state.remove_star("deneb")) is not none
 
@@ -176,7 +162,7 @@ test "a removed star leaves no post or follow" {
 test "a star's removal can't take another member's post with it" {
   var reported = sample_state(), watched = sample_state()
   reported.reports.put("his", report("bo", "vega"))
-  watched.no_dips.put("his", no_dip("bo"))
+  watched.no_dips.put("his", no_dip("bo", "vega"))
   for before in [reported, watched] {
     expect broken_rule(before, "ann", state => state.remove_star("vega"))
       == "only its author can make or withdraw a post"
@@ -185,7 +171,7 @@ test "a star's removal can't take another member's post with it" {
 
 test "another member's follow goes with its own star, and not with another" {
   var before = sample_state()
-  add_star(edit before, "deneb", "ann")
+  put_star(edit before, "deneb", "ann")
   for star in ["vega", "deneb"] { before.follows.put(("bo", star), ()) }
   expect broken_rule(before, "ann", state => state.remove_star("vega")) is none
   expect broken_rule(before, "ann", state => {
@@ -199,8 +185,8 @@ test "a follow is of a star on the board" {
 }
 
 test "a member keeps at most 2,000 stars" {
-  expect is_allowed("bo", state => for i in 0..2_000 { add_star(edit state, "{i}", "bo") })
-  expect not is_allowed("bo", state => for i in 0..2_001 { add_star(edit state, "{i}", "bo") })
+  expect is_allowed("bo", state => for i in 0..2_000 { put_star(edit state, "{i}", "bo") })
+  expect not is_allowed("bo", state => for i in 0..2_001 { put_star(edit state, "{i}", "bo") })
 }
 
 test "only its author can make or withdraw a post" {
@@ -209,37 +195,34 @@ test "only its author can make or withdraw a post" {
   expect not is_allowed("bo", state => state.no_dips.remove("hers"))
   expect is_allowed("bo", state => state.reports.put("new", report("bo", "vega")))
   expect not is_allowed("bo", state => state.reports.put("new", report("ann", "vega")))
-  expect is_allowed("bo", state => state.no_dips.put("new", no_dip("bo")))
-  expect not is_allowed("bo", state => state.no_dips.put("new", no_dip("ann")))
+  expect is_allowed("bo", state => state.no_dips.put("new", no_dip("bo", "vega")))
+  expect not is_allowed("bo", state => state.no_dips.put("new", no_dip("ann", "vega")))
 }
 
 test "a post can't have another member's name, or their account under one's own name" {
   for (author, author_name) in [("bo", "ann"), ("ann", "bo")] {
     forged_report = Post { ..report("bo", "vega"), author, author_name }
-    forged_no_dip = Post { ..no_dip("bo"), author, author_name }
+    forged_no_dip = Post { ..no_dip("bo", "vega"), author, author_name }
     expect not is_allowed("bo", state => state.reports.put("new", forged_report))
     expect not is_allowed("bo", state => state.no_dips.put("new", forged_no_dip))
   }
 }
 
 test "a post is never edited" {
-  edited = Post { ..report("ann", "vega"), content: rhythm_of((5, 0), (0, 0)) }
+  edited = report("ann", "vega", period: 5)
   expect not is_allowed("ann", state => state.reports.put("hers", edited))
 
-  longer = Post { ..no_dip("ann"), content: Watch { start: 2_460_000, end: 2_460_002 } }
+  longer = Post { ..no_dip("ann", "vega"), content: Watch { start: 2_460_000, end: 2_460_002 } }
   expect not is_allowed("ann", state => state.no_dips.put("hers", longer))
 }
 
 test "a post is about a star on the board" {
   expect not is_allowed("ann", state => state.reports.put("new", report("ann", "nothing")))
-  expect not is_allowed("ann", state => state.no_dips.put("new", Post {
-    ..no_dip("ann"),
-    star: "nothing",
-  }))
+  expect not is_allowed("ann", state => state.no_dips.put("new", no_dip("ann", "nothing")))
 }
 
 test "a new watch is at most 200 days long" {
-  longest = Post { ..no_dip("bo"), content: Watch { start: 2_460_000, end: 2_460_200 } }
+  longest = Post { ..no_dip("bo", "vega"), content: Watch { start: 2_460_000, end: 2_460_200 } }
   too_long = Post { ..longest, content: Watch { start: 2_460_000, end: 2_460_200.000000001 } }
   expect is_allowed("bo", state => state.no_dips.put("new", longest))
   expect not is_allowed("bo", state => state.no_dips.put("new", too_long))
@@ -260,8 +243,14 @@ test "a star has at most 500 posts, and a member 50 on one star and 2,000 in all
     "bo",
     state => for i in 0..51 { state.reports.put("{i}", report("bo", "vega")) },
   )
-  expect is_allowed("bo", state => for i in 0..50 { state.no_dips.put("{i}", no_dip("bo")) })
-  expect not is_allowed("bo", state => for i in 0..51 { state.no_dips.put("{i}", no_dip("bo")) })
+  expect is_allowed(
+    "bo",
+    state => for i in 0..50 { state.no_dips.put("{i}", no_dip("bo", "vega")) },
+  )
+  expect not is_allowed(
+    "bo",
+    state => for i in 0..51 { state.no_dips.put("{i}", no_dip("bo", "vega")) },
+  )
 }
 
 test "a member changes only their own follows, and has at most 2,000" {
@@ -269,7 +258,7 @@ test "a member changes only their own follows, and has at most 2,000" {
   expect not is_allowed("ann", state => state.follows.put(("bo", "vega"), ()))
 
   var before = State {}
-  for i in 0..2_001 { add_star(edit before, "{i}", "ann") }
+  for i in 0..2_001 { put_star(edit before, "{i}", "ann") }
   count = each(2_000, 2_001)
   broken =
     broken_rule(before, "bo", state => for i in 0..count { state.follows.put(("bo", "{i}"), ()) })
@@ -278,7 +267,7 @@ test "a member changes only their own follows, and has at most 2,000" {
 
 test "a member who leaves takes their posts and follows, and their stars stay" {
   var state = sample_state(), tx = saved_state.fake_tx("ann", Moment.epoch())
-  add_star(edit state, "deneb", "bo")
+  put_star(edit state, "deneb", "bo")
   state.reports.put("his", report("bo", "vega"))
   state.remove_member(edit tx, "ann")
   expect state.reports.all().keys() == ["his"]

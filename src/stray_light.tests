@@ -1,9 +1,8 @@
 import json
 import server/scenarios { TestClient }
-import ./posts { Post }
+import ./rows { origin, put_star, report }
 import ./samples { rhythm_of }
 import ./sky { Degrees }
-import ./state { Star }
 import ./scenes { add_report, add_reports, add_star, sign_up, with_server }
 
 with scenarios
@@ -150,15 +149,13 @@ test "a thread has the flags of 200 neighbors, and leads to the rest" {
 }
 
 test "a batch ends once its neighbors have 2,000 reports" {
-  (position, content) = (Position { ra: 0, dec: 0 }, rhythm_of((10, 0), (0, 0)))
   var state = State {}
   for (star, count) in [("a", 500), ("b", 500), ("c", 500), ("d", 499), ("e", 1), ("f", 1)] {
-    state.stars.put(star, Star { name: star, position, keeper: none })
-    post = Post { star, author: "ann", author_name: "ann", posted_at: Moment.epoch(), content }
-    for number in 0..count { state.reports.put("{star}{number}", post) }
+    put_star(edit state, star, "ann")
+    for number in 0..count { state.reports.put("{star}{number}", report("ann", star)) }
   }
 
-  (first, rest) = (Batch(state, "ours", position, from: 0), Batch(state, "ours", position, from: 5))
+  (first, rest) = (Batch(state, "ours", origin, from: 0), Batch(state, "ours", origin, from: 5))
   expect first.neighbors.map(neighbor => neighbor.star.id) == ["a", "b", "c", "d", "e"]
   expect rest.neighbors.map(neighbor => neighbor.star.id) == ["f"]
   expect first.next == 5 and rest.next is none
