@@ -13,42 +13,41 @@ test "a star is added once, however its name is spelled" {
   })
 }
 
-test "a name that was pasted with another kind of space is the same star" {
+const controls: [Str] = ["\t", "\n", "\u{0}", "\u{1}", "\u{7f}"]
+
+const blanks: [Str] = [
+  "\u{a0}",
+  "\u{2009}",
+  "\u{202f}",
+  "\u{3000}",
+  "\u{200b}",
+  "\u{feff}",
+  "\u{fff9}",
+  "\u{2800}",
+]
+
+test "a name that was pasted with another kind of space or blank is the same star" {
+  with_server(() => {
+    ann = sign_up("ann")
+    _ = post_star(ann, "TIC 1")
+    for blank in blanks { expect post_star(ann, "TIC{blank}1").status() == 409 }
+  })
+}
+
+test "a search ignores blanks and controls" {
   with_server(() => {
     ann = sign_up("ann")
     star = post_star(ann, "TIC 1").text_at("id")
-    for space in [
-      "\u{a0}",
-      "\t",
-      "\n",
-      "\u{2009}",
-      "\u{202f}",
-      "\u{3000}",
-      "\u{200b}",
-      "\u{feff}",
-    ] {
-      name = "TIC{space}1"
-      expect post_star(ann, name).status() == if space is "\t" | "\n" { 400 } else { 409 }
-      expect ann.get("/stars?name={name.percent_encode()}").text_at("items.0.id") == star
-      expect post_star(ann, space).status() == 400
+    for unseen in blanks + controls {
+      expect ann.get("/stars?name=TIC{unseen.percent_encode()}1").text_at("items.0.id") == star
     }
   })
 }
 
-test "a control character or a blank doesn't make a name new, or visible" {
+test "a name needs a visible character" {
   with_server(() => {
     ann = sign_up("ann")
-    _ = post_star(ann, "TIC 1")
-    for (unseen, status) in [
-      ("\u{0}", 400),
-      ("\u{1}", 400),
-      ("\u{7f}", 400),
-      ("\u{fff9}", 409),
-      ("\u{2800}", 409),
-    ] {
-      expect post_star(ann, "TIC{unseen}1").status() == status
-      expect post_star(ann, unseen).status() == 400
-    }
+    for unseen in blanks + controls { expect post_star(ann, unseen).status() == 400 }
   })
 }
 
@@ -61,7 +60,8 @@ test "a name that could garble a terminal is refused, even if it's also taken" {
     }
 
     expect ann.get("/stars").int_at("items.size") == 0
-    for name in ["TOI-270", "π¹ Gru"] { expect post_star(ann, name).status() == 201 }
+    for name in ["TOI-270", "π¹ Gru", "TIC 1"] { expect post_star(ann, name).status() == 201 }
+    for control in controls { expect post_star(ann, "TIC{control}1").status() == 400 }
     expect post_star(ann, "TOI-270\n").status() == 400
     taken = post_star(ann, "TOI\u{a0}-270")
     expect taken.status() == 409 and taken.text_at("error") == "star_exists"
