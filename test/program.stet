@@ -1,5 +1,7 @@
-// Steps for the scripts that run the built server.
+// Starts and stops the built server. A script begins in an empty folder, with the program's path in
+// PROGRAM and its address in URL.
 import exec
+import io
 import json { Json }
 import settings
 import unix
@@ -17,8 +19,18 @@ pub fn start() -> exec.Child {
   server
 }
 
-// The route is /join or /login.
-pub fn sign_in(url: Url, route: Url, name: Str) -> web.Client {
+// Starts the server on the files of a board that an older build wrote.
+pub fn start_on(files: [(Str, [u8])]) -> exec.Child {
+  io.make_folders("data")
+  for (name, contents) in files { io.save("data/{name}", contents) }
+  start()
+}
+
+pub fn join(name: Str) -> web.Client { sign_in("/join", name) }
+pub fn log_in(name: Str) -> web.Client { sign_in("/login", name) }
+
+fn sign_in(route: Url, name: Str) -> web.Client {
+  url = settings.url("URL") else panic("URL isn't set")
   guest = web.Client { site: web.site(url) }
   login = Login { name, password: "a long password" }
   token = guest.post_json<Joined>(route, json.encode(login)).token
