@@ -159,7 +159,7 @@ src/board.tests draws small boards, with withdrawals, removed stars, members who
 - That a route saves what was sent, calls those functions for the right star and member, and sends their answers as JSON and in pages.
 - Which threads the feed has, and their order. That no other route gives away what a member follows.
 - That ephemerides are made from the right thread and no-dips, which report starts each, and the order in which the rest are tried. That a rhythm is centered, and no wider than it has to be.
-- Which ephemerides the forecast has, the order of both lists and of `ruled_out_ephemerides`, and that the forecast's pages miss and repeat nothing. test/run.stet reads one of 2,000 stars to its end.
+- Which ephemerides the forecast has, the order of both lists and of `ruled_out_ephemerides`, and that the forecast's pages miss and repeat nothing. test/slow_stars.stet reads one of 2,000 stars to its end.
 - Distances on the sky, the cut at 150 arcseconds, and that the band of declination that's searched holds every star that near. The distance that a flag shows.
 - The choices that NOTES.md makes among true answers: the order of a thread's later reports, and a tie between a ratio and its inverse. That the window shown is the first one covered.
 - Which spellings count as one star's name, and which names a new member may have.

@@ -44,20 +44,28 @@ pub fn read_page<T: Json + Owned>(member: web.Client, path: Url) -> List<T> {
   member.get_json<Page<T>>(path).items
 }
 
-pub fn star_json(name: Str, ra: Int = 10) -> Text {
-  place = json.object().put("ra", ra).put("dec", 20)
+// Every star is on the same spot.
+pub fn star_json(name: Str) -> Text {
+  place = json.object().put("ra", 10).put("dec", 20)
   json.object().put("name", name).object("position", place).finish()
 }
 
 pub const no_dip_json = `{"start":2460004,"end":2460006}`
 
 // Returns the star's id.
-pub fn add_star(member: web.Client, name: Str, ra: Int = 10) -> Text {
-  member.post_json<Saved>("/stars", star_json(name, ra)).id
+pub fn add_star(member: web.Client, name: Str) -> Text {
+  member.post_json<Saved>("/stars", star_json(name)).id
 }
 
 pub fn add_report(member: web.Client, star: Str, rhythm: Rhythm) {
   _ = member.post_json<Saved>("/stars/{star}/reports", json.encode(rhythm))
+}
+
+// Posts as many reports as a star can have, with each member of the team posting their share.
+pub fn fill_with_reports(team: [web.Client], star: Str, rhythm_at: fn(Int) -> Rhythm) {
+  for at in 0..posts_per_star {
+    add_report(team[at / posts_per_member_and_star], star, rhythm_at(at))
+  }
 }
 
 pub fn add_no_dip(member: web.Client, star: Str) {

@@ -6,6 +6,7 @@ import json { Json }
 import settings
 import unix
 import web
+import ./api { posts_per_member_and_star, posts_per_star }
 
 data Login is Json { name: Text, password: Text }
 data Joined is Json { token: Text }
@@ -28,6 +29,11 @@ pub fn start_on(files: [(Str, [u8])]) -> exec.Child {
 
 pub fn join(name: Str) -> web.Client { sign_in("/join", name) }
 pub fn log_in(name: Str) -> web.Client { sign_in("/login", name) }
+
+// Returns just enough members to fill a star with posts.
+pub fn join_team() -> List<web.Client> {
+  List.filled_by(posts_per_star / posts_per_member_and_star, number => join("member{number}"))
+}
 
 fn sign_in(route: Url, name: Str) -> web.Client {
   url = settings.url("URL") else panic("URL isn't set")
