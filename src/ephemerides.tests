@@ -146,3 +146,17 @@ test "bad dates, an unknown thread and a stranger are refused" {
     expect ann.get("/threads/nothing/ephemerides").status() == 404
   })
 }
+
+test "dates that are backward or alone get one message, even if the thread is unknown" {
+  with_server(() => {
+    ann = sign_up("ann")
+    for thread in [add_reports(ann, add_star(ann, "Vega"), two_periods)[0], "nothing"] {
+      for query in [dates(1411, 1410), "start=2461410"] {
+        refused = ann.get("/threads/{thread}/ephemerides?{query}")
+        expect refused.status() == 400
+        expect refused.text_at("message")
+          == "start and end go together, and start must be before end"
+      }
+    }
+  })
+}

@@ -27,6 +27,7 @@ test "a follower gets one thread for a signal, with its no-dips, until they unfo
     expect bo.delete("/follows/{star}").status() == 204
     expect feed_ids(bo).is_empty()
     expect bo.put("/follows/nothing", "").status() == 404
+    expect bo.delete("/follows/nothing").status() == 204
   })
 }
 

@@ -127,6 +127,15 @@ test "a forecast needs a token and two good dates" with scenarios {
   })
 }
 
+test "a forecast says what's wrong with its dates" with scenarios {
+  with_server(() => {
+    ann = sign_up("ann")
+    expect ann.get("/forecast?{dates(1411, 1410)}").text_at("message")
+      == "it needs a start before the end"
+    expect ann.get("/forecast?start=2461410").text_at("field") == "end"
+  })
+}
+
 // Each star has a report for each of its periods, with a dip on day 0.
 fn board_of(stars: [List<Period>]) -> State {
   var state = State {}

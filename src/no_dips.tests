@@ -1,9 +1,9 @@
 import server/scenarios { TestClient }
-import ./model { Ephemeris, Thread }
+import ./model { Ephemeris, RuledOut, Thread }
 import ./samples { rhythm_of }
 import ./scenes {
   add_followed_star, add_no_dip, add_report, add_star, dates, post_report, read, read_page, sign_up,
-  whole, with_server,
+  whole, window, with_server,
 }
 
 with scenarios
@@ -93,14 +93,69 @@ test "a thread has the no-dips that rule out its ephemeris, though its reports s
   })
 }
 
+test "each of a thread's ephemerides is ruled out by its own no-dip, and they're named oldest first" {
+  with_server(() => {
+    ann = sign_up("ann")
+    star = add_followed_star(ann, "Vega")
+    (a, b) = (add_report(ann, star, 10, day: 0), add_report(ann, star, 10.0019, day: 0))
+    (c, d) = (add_report(ann, star, 20, day: 0), add_report(ann, star, 20.0019, day: 0))
+    path = "/threads/{a}/ephemerides?{dates(1000, 2000)}"
+    expect read_page<Ephemeris>(ann, path).map(each => each.reports) == [[b, a], [d, c]]
+
+    first = add_no_dip(ann, star, 1400.05, 1400.085)
+    expect rulings(ann, star, a) == ([first], [d])
+    second = add_no_dip(ann, star, 1410.11, 1410.16)
+    expect rulings(ann, star, a) == ([first, second], [b, d])
+    expect read<Thread>(ann.get("/threads/{a}")).reports.all(report => report.ruled_out is none)
+
+    both = read_page<Ephemeris>(ann, path)
+    expect both.all(each => each.windows.is_empty() and each.more_windows == 0)
+    expect both[0].ruled_out == RuledOut { by: second, window: window(141, 1410.1169, 1410.151) }
+    expect both[1].ruled_out == RuledOut { by: first, window: window(70, 1400.053, 1400.08) }
+  })
+}
+
+test "a no-dip rules out reports in each of its star's threads, and none on a flagged neighbor" {
+  with_server(() => {
+    ann = sign_up("ann")
+    star = add_star(ann, "Vega")
+    (a, b) = (add_report(ann, star, period: 10, day: 0), add_report(ann, star, period: 13, day: 0))
+    z = add_report(ann, add_star(ann, "Near", dec: 20.01), period: 10, day: 0)
+    night = add_no_dip(ann, star, -1, 1)
+
+    threads = read_page<Thread>(ann, "/stars/{star}/threads")
+    expect threads.map(thread => thread.id) == [a, b]
+    for thread in threads {
+      expect thread.no_dips.map(no_dip => no_dip.id) == [night]
+      expect thread.ruled_out_ephemerides.is_empty()
+      expect thread.reports[0].ruled_out == RuledOut { by: night, window: window(0, -0.01, 0.01) }
+    }
+
+    near = read<Thread>(ann.get("/threads/{z}"))
+    expect near.reports[0].ruled_out is none and near.no_dips.is_empty()
+    for (thread, other) in [(threads[0], z), (near, a)] {
+      expect thread.possible_stray_light.map(flag => (flag.link.report, flag.link.ratio))
+        == [(other, "1:1")]
+    }
+  })
+}
+
 test "a watch that's backward, in the future or of an unknown star is refused" {
   with_server(() => {
     ann = sign_up("ann")
     path = "/stars/{add_star(ann, "Vega")}/no-dips"
     expect ann.post(path, `{"start":2460001,"end":2460000}`).status() == 400
-    expect ann.post(path, `{"start":2460000,"end":2470000}`).status() == 400
     expect ann.post(path, `{"start":2469999,"end":2470000}`).text_at("error") == "not_over"
     expect ann.post("/stars/nothing/no-dips", `{"start":2460000,"end":2460001}`).status() == 404
+  })
+}
+
+test "a long watch into the future is refused for its length, or first for an unknown star" {
+  with_server(() => {
+    (ann, long) = (sign_up("ann"), `{"start":2460000,"end":2470000}`)
+    refused = ann.post("/stars/{add_star(ann, "Vega")}/no-dips", long)
+    expect refused.status() == 400 and refused.text_at("error") == "too_long"
+    expect ann.post("/stars/nothing/no-dips", long).status() == 404
   })
 }
 

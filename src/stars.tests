@@ -48,6 +48,19 @@ test "a name needs a visible character" {
   with_server(() => {
     ann = sign_up("ann")
     for unseen in blanks + controls { expect post_star(ann, unseen).status() == 400 }
+    for unseen in ["\u{200b}", "\u{0}"] {
+      expect post_star(ann, unseen).text_at("message") == "name: must have a visible character"
+    }
+  })
+}
+
+test "a name takes up to 100 bytes" {
+  with_server(() => {
+    (ann, longest) = (sign_up("ann"), "\u{e9}".repeat(50))
+    expect post_star(ann, longest).status() == 201
+    refused = post_star(ann, longest + "x")
+    expect refused.status() == 400
+    expect refused.text_at("message") == "name: must be a name of at most 100 bytes"
   })
 }
 
