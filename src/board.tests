@@ -3,9 +3,10 @@ import json { Json }
 import random { Rng }
 import server/scenarios { Reply, TestClient, power_loss, start, wait }
 import ./model { Board, Content, Ephemeris, Follow, NoDip, Post, Report, Star, Thread }
+import ./planning { Dates }
 import ./rhythm { Days, Period, Rhythm, Uncertainty }
 import ./samples { on_day, rhythm_of }
-import ./scenes { add_star, dates, post_report, read, read_all, sign_up, with_server }
+import ./scenes { add_star, post_report, read, read_all, sign_up, with_server }
 import ./sky { Position }
 import ./watch { Watch }
 
@@ -152,14 +153,14 @@ fn Scene.compare(edit self) {
   (reader, limit) = (pick(edit @rng, @members), pick(edit @rng, [1, 2, 3, 50]))
   day = Days(0.25) * (@rng.below(160) - 60)
   length = Days(pick(edit @rng, [1, 6, 60]))
-  (span, query) =
-    (Watch { start: on_day(day), end: on_day(day + length) }, dates(day, day + length))
+  dates = Dates { start: on_day(day), end: on_day(day + length) }
+  query = scenes.dates(day, day + length)
   expect read_all<Star>(reader, "/stars", limit) == @board.stars.sorted_by(star => star.name[..])
   for member in @members {
     expect read_all<Star>(member, "/follows", limit) == @board.followed_by(member.name)
     expect read_all<Thread>(member, "/feed", limit) == @board.feed_of(member.name)
     expect read_all<Ephemeris>(member, "/forecast", limit, query)
-      == @board.forecast_of(member.name, span)
+      == @board.forecast_of(member.name, dates)
   }
 
   for star in @board.stars {
@@ -175,7 +176,7 @@ fn Scene.compare(edit self) {
     for thread in threads {
       path = "/threads/{pick(edit @rng, thread.reports).id}/ephemerides"
       expect read_all<Ephemeris>(reader, path, limit, query)
-        == model.ephemerides(thread, @board.no_dips_on(star), span)
+        == model.ephemerides(thread, @board.no_dips_on(star), dates)
     }
   }
 }
@@ -200,9 +201,9 @@ fn Scene.report_planet(edit self, member: TestClient, star: Str) {
 
 // The watch lasts for just a window of one of the star's ephemerides, or ends a moment too soon.
 fn Scene.watch_ephemeris(edit self, member: TestClient, star: Star) {
-  span = Watch { start: on_day(-15), end: on_day(60) }
+  dates = Dates { start: on_day(-15), end: on_day(60) }
   due = @board.threads_on(star)
-    .flat_map(thread => model.ephemerides(thread, @board.no_dips_on(star), span))
+    .flat_map(thread => model.ephemerides(thread, @board.no_dips_on(star), dates))
     .flat_map(each => each.windows)
   if due.is_empty() { return }
 

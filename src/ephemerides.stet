@@ -7,13 +7,13 @@ import ./ephemeris { Ephemeris }
 import ./no_dips { NoDip }
 import ./pages { Page }
 import ./planet { Planet }
+import ./planning { Dates, DueWindow, OptionalDates }
 import ./posts
-import ./rhythm { JulianDate, Prediction }
+import ./rhythm { Prediction }
 import ./signals { Report }
 import ./stars { StarView }
 import ./state { database, State }
 import ./threads { RuledOut }
-import ./watch { DueWindow, Watch }
 
 pub fn add_routes(edit router: http.Router<Text>) {
   router.read("GET /threads/:id/ephemerides", list)
@@ -35,13 +35,13 @@ pub EphemerisView is Json
 
 const max_windows = 20
 
-spec fn EphemerisView.shows(self, combined: Ephemeris, no_dips: [NoDip], span: Watch?) -> Bool {
+spec fn EphemerisView.shows(self, combined: Ephemeris, no_dips: [NoDip], dates: Dates?) -> Bool {
   combined.reports.first()?.id == @id
     and @reports == combined.reports.map(report => report.id)
     and @rhythm == combined.rhythm
     and threads.is_first_ruling(@ruled_out, @rhythm, no_dips)
-    and if @ruled_out is none and span is some(watch) {
-      watch.is_planned_by(@rhythm, @windows, @more_windows, limit: 20)
+    and if @ruled_out is none and dates is some(given) {
+      given.is_planned_by(@rhythm, @windows, @more_windows, limit: 20)
     } else {
       @windows.is_empty() and @more_windows == 0
     }
@@ -52,24 +52,13 @@ pub proof fn no_window_misses_the_planet(
   shown: EphemerisView,
   combined: Ephemeris,
   no_dips: [NoDip],
-  span: Watch?,
+  dates: Dates?,
   real: Planet,
 ) {
-  require combined.is_sound() and shown.shows(combined, no_dips, span)
+  require combined.is_sound() and shown.shows(combined, no_dips, dates)
   require ephemeris.fits_all(real, combined.reports)
   claim every due in shown.windows { real.dips_inside(due.window(), shown.rhythm.duration) } by {
     planet.each_window_holds_a_dip(real, shown.rhythm, due.window())
-  }
-}
-
-data Dates { start: JulianDate?, end: JulianDate? }
-Dates is http.Query { null_is_none = false }
-
-fn Dates.span(self) -> Watch? {
-  match (@start, @end) {
-    (none, none) => none
-    (some(start), some(end)) if start < end => Watch { start, end }
-    else => fail error.bad_request("start and end go together, and start must be before end")
   }
 }
 
@@ -77,47 +66,47 @@ fn list(
   _: SignedIn<Text>,
   request: Request,
   id: Str,
-  dates: Dates,
+  query: OptionalDates,
   wanted: pages.Wanted,
 ) -> Page<EphemerisView> {
-  span = dates.span()
+  dates = query.checked()
   database.read(request, state => {
-    all = error.found(with_report(state, id, span))
+    all = error.found(with_report(state, id, dates))
     pages.first(all.filter(each => each.id > wanted.from), wanted.limit, each => each.id)
   })
 }
 
 // Returns the ephemerides of the thread that the report is in.
-fn with_report(state: State, id: Str, span: Watch?) -> List<EphemerisView>? {
+fn with_report(state: State, id: Str, dates: Dates?) -> List<EphemerisView>? {
   star = (try state.reports.get(id)).star
   all = threads.signals_on(state, star)
   signal = all.first_where(each => each.any(report => report.id == id))
     else panic("every report is in a signal")
-  of_signal(StarView(star, state.star(star)), signal, posts.on_star(state.no_dips, star), span)
+  of_signal(StarView(star, state.star(star)), signal, posts.on_star(state.no_dips, star), dates)
 }
 
 // Returns the star's ephemerides by thread, and then by id.
-pub fn on_star(state: State, star: Str, span: Watch) -> List<EphemerisView> {
+pub fn on_star(state: State, star: Str, dates: Dates) -> List<EphemerisView> {
   (view, no_dips) = (StarView(star, state.star(star)), posts.on_star(state.no_dips, star))
-  threads.signals_on(state, star).flat_map(signal => of_signal(view, signal, no_dips, span))
+  threads.signals_on(state, star).flat_map(signal => of_signal(view, signal, no_dips, dates))
 }
 
 fn of_signal(
   star: StarView,
   signal: [Report],
   no_dips: [NoDip],
-  span: Watch?,
+  dates: Dates?,
 ) -> List<EphemerisView> {
   proved require signal.all_distinct(report => report.id)
   spec all = ephemeris.of_signal(signal, no_dips)
   claim every shown in result { shown.star == star and signal.first()?.id == shown.thread }
   claim ephemeris.share_out(all, signal.filter(report => ephemeris.stands(report, no_dips)))
   claim result.size == all.size and every at in 0..all.size {
-    all[at].is_sound() and result[at].shows(all[at], no_dips, span)
+    all[at].is_sound() and result[at].shows(all[at], no_dips, dates)
   }
 
   ephemeris.of_signal(signal, no_dips)
-    .map(each => EphemerisView(each, star, signal[0].id, no_dips, span))
+    .map(each => EphemerisView(each, star, signal[0].id, no_dips, dates))
 }
 
 fn EphemerisView.new(
@@ -125,14 +114,14 @@ fn EphemerisView.new(
   star: StarView,
   thread: Str,
   no_dips: [NoDip],
-  span: Watch?,
+  dates: Dates?,
 ) -> EphemerisView {
   require not combined.reports.is_empty()
-  claim result.shows(combined, no_dips, span) and result.star == star and result.thread == thread
+  claim result.shows(combined, no_dips, dates) and result.star == star and result.thread == thread
 
   ruled_out = threads.first_ruling(no_dips, combined.rhythm)
-  (windows, more_windows) = if ruled_out is none and span is some(watch) {
-    watch.due_windows(combined.rhythm, max_windows)
+  (windows, more_windows) = if ruled_out is none and dates is some(given) {
+    given.due_windows(combined.rhythm, max_windows)
   } else {
     ([], 0)
   }

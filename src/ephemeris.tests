@@ -1,8 +1,8 @@
 import random { Rng }
 import ./model
+import ./planning { Dates }
 import ./rhythm { Days, Rhythm }
 import ./samples { on_day, posted_in_order, rhythm_of }
-import ./watch { Watch }
 
 // A planet, in billionths of a day. Its dips are at `epoch`, and each `period` before and after.
 data Simulated { period: Int, epoch: Int }
@@ -51,8 +51,8 @@ test "a planet dips wholly inside each window that its honest reports give" (see
   expect all.flat_map(each => each.reports).sorted_by(report => report.id[..]) == reports
   for each in all {
     half_dip = (each.rhythm.duration?.units else 0).ceil_div(2)
-    span = Watch { start: on_day(Days(rng.below(60_000) - 30_000)), end: on_day(40_000) }
-    for window in span.due_windows(each.rhythm, 20).0 {
+    dates = Dates { start: on_day(Days(rng.below(60_000) - 30_000)), end: on_day(40_000) }
+    for window in dates.due_windows(each.rhythm, 20).0 {
       (start, end) = ((window.start - on_day(0)).units, (window.end - on_day(0)).units)
       expect (start + half_dip).round_up(planet.period) + half_dip <= end
     }

@@ -4,17 +4,13 @@ import server/verbs { Verbs }
 import ./ephemerides { EphemerisView }
 import ./follows
 import ./pages { Page }
-import ./rhythm { JulianDate }
+import ./planning { Dates }
 import ./state { database, State }
-import ./watch { Watch }
 
 pub fn add_routes(edit router: http.Router<Text>) { router.read("GET /forecast", list) }
 
 // A star may take a long time and have no window, so a page takes no more stars after this.
 const posts_per_page = 2_000
-
-data Dates { start: JulianDate, end: JulianDate } where start < end, "needs a start before the end"
-Dates is http.Query
 
 fn list(
   caller: SignedIn<Text>,
@@ -22,8 +18,7 @@ fn list(
   dates: Dates,
   wanted: pages.Wanted,
 ) -> Page<EphemerisView> {
-  span = Watch { start: dates.start, end: dates.end }
-  database.read(request, state => page_of(state, caller.id, span, wanted, posts_per_page))
+  database.read(request, state => page_of(state, caller.id, dates, wanted, posts_per_page))
 }
 
 // A cursor is the ids of a star, a thread and an ephemeris, joined by dots. Ids have one length, so
@@ -31,7 +26,7 @@ fn list(
 fn page_of(
   state: State,
   member: Str,
-  span: Watch,
+  dates: Dates,
   wanted: pages.Wanted,
   max_posts: Size,
 ) -> Page<EphemerisView> {
@@ -42,7 +37,7 @@ fn page_of(
     if found.size > wanted.limit { break }
     if posts_read >= max_posts { return Page { items: found, next: finished } }
 
-    due = ephemerides.on_star(state, star, span).filter(each => not each.windows.is_empty())
+    due = ephemerides.on_star(state, star, dates).filter(each => not each.windows.is_empty())
     found.append(due.filter(each => star != last_star or cursor_of(each) > wanted.from))
     posts_read += state.reports.count_by(it => it.star, star)
       + state.no_dips.count_by(it => it.star, star)

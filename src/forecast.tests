@@ -152,7 +152,7 @@ fn board_of(stars: [List<Period>]) -> State {
 }
 
 fn ids_by_page(state: State, limit: pages.PageSize, max_posts: Size) -> List<List<Text>> {
-  night = Watch { start: on_day(69.5), end: on_day(70.5) }
+  night = Dates { start: on_day(69.5), end: on_day(70.5) }
   var found = List<List<Text>>(), from = ""
   loop {
     page = page_of(state, "ann", night, pages.Wanted { from, limit }, max_posts)

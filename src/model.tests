@@ -2,6 +2,7 @@
 // server's code, and searches where the server divides. board.tests compares the two.
 import json { Json }
 import ./fit_model { Placed }
+import ./planning { Dates }
 import ./rhythm { Days, Prediction, Rhythm }
 import ./samples { arcseconds_by_chord }
 import ./sky { Position }
@@ -132,10 +133,10 @@ pub fn Board.feed_of(self, member: Str) -> List<Thread> {
   by_latest_post.flat_map(star => @threads_on(star))
 }
 
-pub fn Board.forecast_of(self, member: Str, span: Watch) -> List<Ephemeris> {
+pub fn Board.forecast_of(self, member: Str, dates: Dates) -> List<Ephemeris> {
   @followed_by(member)
     .flat_map(star => @threads_on(star))
-    .flat_map(thread => ephemerides(thread, @no_dips_on(thread.star), span))
+    .flat_map(thread => ephemerides(thread, @no_dips_on(thread.star), dates))
     .filter(ephemeris => not ephemeris.windows.is_empty())
 }
 
@@ -217,7 +218,7 @@ fn Board.thread(self, star: Star, signal: [Report], others: [List<Report>]) -> T
     possible_stray_light: @flags(star, signal),
   }
 
-  combined = ephemerides(thread, no_dips, span: none)
+  combined = ephemerides(thread, no_dips, dates: none)
   rhythms = signal.map(report => as_predicted(report.rhythm)) + combined.map(each => each.rhythm)
   Thread {
     ..thread,
@@ -265,12 +266,12 @@ fn strongest(flags: [Flag]) -> Flag? {
   none
 }
 
-pub fn ephemerides(thread: Thread, no_dips: [NoDip], span: Watch?) -> List<Ephemeris> {
+pub fn ephemerides(thread: Thread, no_dips: [NoDip], dates: Dates?) -> List<Ephemeris> {
   standing =
     thread.reports.filter(report => report.ruled_out is none).sorted_by(report => report.id[..])
   combine(standing.map(report => (report.id, report.rhythm))).map(((reports, rhythm)) => {
     ruled_out = no_dips.filter_map(no_dip => ruling(no_dip, rhythm)).first()
-    due = if ruled_out is none and span is some(watch) { due_windows(watch, rhythm) } else { [] }
+    due = if ruled_out is none and dates is some(given) { due_windows(given, rhythm) } else { [] }
     Ephemeris {
       id: reports[0],
       star: thread.star,
@@ -314,20 +315,21 @@ fn as_predicted(rhythm: Rhythm) -> Prediction {
 }
 
 fn ruling(no_dip: NoDip, rhythm: Prediction) -> RuledOut? {
+  Watch { start, end } = no_dip.watch
   all = windows(rhythm)
-  RuledOut { by: no_dip.id, window: try all.first_where(window => is_inside(window, no_dip.watch)) }
+  RuledOut { by: no_dip.id, window: try all.first_where(window => is_inside(window, start, end)) }
 }
 
-fn due_windows(span: Watch, rhythm: Prediction) -> List<DueWindow> {
+fn due_windows(dates: Dates, rhythm: Prediction) -> List<DueWindow> {
   windows(rhythm).filter_map(window => {
     Window { cycle, start, end } = window
-    if not (span.start * 2 <= start + end <= span.end * 2) { return none }
-    DueWindow { cycle, start, end, is_partial: not is_inside(window, span) }
+    if not (dates.start * 2 <= start + end <= dates.end * 2) { return none }
+    DueWindow { cycle, start, end, is_partial: not is_inside(window, dates.start, dates.end) }
   })
 }
 
-fn is_inside(window: Window, watch: Watch) -> Bool {
-  watch.start <= window.start and window.end <= watch.end
+fn is_inside(window: Window, start: Days, end: Days) -> Bool {
+  start <= window.start and window.end <= end
 }
 
 fn windows(rhythm: Prediction) -> List<Window> {

@@ -1,7 +1,7 @@
 // What it means for a planet to fit a rhythm. Only claims use this.
 import ./fraction { is_within, Rational }
 import ./rhythm { Period, Prediction }
-import ./watch { Window }
+import ./windows { Window }
 
 // It dips at `epoch`, and every `period` before and after. Both are in billionths of a day, times
 // `parts`, so they can be any fractions.

@@ -15,7 +15,7 @@ import ./signals { Report }
 import ./stars { StarView }
 import ./state { database, State }
 import ./stray_light { Batch, Flag, Neighbor }
-import ./watch { Window }
+import ./windows { Window }
 
 pub fn add_routes(edit router: http.Router<Text>) {
   router.read("GET /stars/:id/threads", list)

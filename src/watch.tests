@@ -49,21 +49,3 @@ test "a window grows on each side by half the duration, rounded up" {
   expect Watch { start: on_day(25), end: on_day(35) }.covered_window(brief)
     == Window { cycle: 3, start: on_day(29.869_999_998), end: on_day(30.130_000_002) }
 }
-
-fn due(start: Days, end: Days, limit: Size = 20) -> List<DueWindow> {
-  Watch { start: on_day(start), end: on_day(end) }.due_windows(ten_days, limit).0
-}
-
-test "the windows that are listed are the first whose middles are inside" {
-  expect due(-10, 20).map(window => window.cycle) == [-1, 0, 1, 2]
-  expect due(-9.999999999, 19.999999999).map(window => window.cycle) == [0, 1]
-  expect due(-10, 20, limit: 3).map(window => window.cycle) == [-1, 0, 1]
-  expect due(10.000000001, 19.999999999).is_empty()
-}
-
-test "a window is partial unless both of its ends are inside" {
-  expect due(-10.11, 20.12).map(window => window.is_partial) == [false, false, false, false]
-  expect due(-10.109999999, 20.119999999).map(window => window.is_partial)
-    == [true, false, false, true]
-  expect due(10, 10.001).map(window => window.is_partial) == [true]
-}
