@@ -10,10 +10,11 @@ import ./planet { Planet }
 import ./planning { Dates, DueWindow, OptionalDates }
 import ./posts
 import ./rhythm { Prediction }
+import ./rulings { RuledOut }
 import ./signals { Report }
 import ./stars { StarView }
 import ./state { database, State }
-import ./threads { RuledOut }
+import ./threads
 
 pub fn add_routes(edit router: http.Router<Text>) {
   router.read("GET /threads/:id/ephemerides", list)
@@ -39,7 +40,7 @@ spec fn EphemerisView.shows(self, combined: Ephemeris, no_dips: [NoDip], dates: 
   combined.reports.first()?.id == @id
     and @reports == combined.reports.map(report => report.id)
     and @rhythm == combined.rhythm
-    and threads.is_first_ruling(@ruled_out, @rhythm, no_dips)
+    and rulings.is_first(@ruled_out, @rhythm, no_dips)
     and if @ruled_out is none and dates is some(given) {
       given.is_planned_by(@rhythm, @windows, @more_windows, limit: 20)
     } else {
@@ -100,7 +101,7 @@ fn of_signal(
   proved require signal.all_distinct(report => report.id)
   spec all = ephemeris.of_signal(signal, no_dips)
   claim every shown in result { shown.star == star and signal.first()?.id == shown.thread }
-  claim ephemeris.share_out(all, signal.filter(report => ephemeris.stands(report, no_dips)))
+  claim ephemeris.share_out(all, ephemeris.standing(signal, no_dips))
   claim result.size == all.size and every at in 0..all.size {
     all[at].is_sound() and result[at].shows(all[at], no_dips, dates)
   }
@@ -119,7 +120,7 @@ fn EphemerisView.new(
   require not combined.reports.is_empty()
   claim result.shows(combined, no_dips, dates) and result.star == star and result.thread == thread
 
-  ruled_out = threads.first_ruling(no_dips, combined.rhythm)
+  ruled_out = rulings.first(combined.rhythm, no_dips)
   (windows, more_windows) = if ruled_out is none and dates is some(given) {
     given.due_windows(combined.rhythm, max_windows)
   } else {

@@ -5,6 +5,7 @@ import ./fit { Fit }
 import ./no_dips { NoDip }
 import ./planet { Orbit, Planet }
 import ./rhythm { Period, Prediction }
+import ./rulings
 import ./signals { copies, Report }
 
 // The reports are in order of joining.
@@ -37,24 +38,17 @@ pub spec fn share_out(ephemerides: [Ephemeris], reports: [Report]) -> Bool {
   }
 }
 
-pub spec fn stands(report: Report, no_dips: [NoDip]) -> Bool {
-  every no_dip in no_dips { not no_dip.content.rules_out(report.content.prediction()) }
-}
-
-fn is_standing(report: Report, no_dips: [NoDip]) -> Bool {
-  claim result == stands(report, no_dips)
-
-  rhythm = report.content.prediction()
-  no_dips.all(no_dip => no_dip.content.covered_window(rhythm) is none)
+pub spec fn standing(signal: [Report], no_dips: [NoDip]) -> [Report] {
+  signal.filter(report => rulings.stands(report.content.prediction(), no_dips))
 }
 
 // Returns a thread's ephemerides, which combine those of its reports that aren't ruled out.
 pub fn of_signal(signal: [Report], no_dips: [NoDip]) -> List<Ephemeris> {
   proved require signal.all_distinct(report => report.id)
-  claim share_out(result, signal.filter(report => stands(report, no_dips)))
+  claim share_out(result, standing(signal, no_dips))
   claim every each in result { each.is_sound() }
 
-  combine(signal.filter(report => is_standing(report, no_dips)))
+  combine(signal.filter(report => rulings.first(report.content.prediction(), no_dips) is none))
 }
 
 // Returns the ephemerides in the order of their ids.

@@ -9,13 +9,13 @@ import ./no_dips { NoDip, NoDipView }
 import ./pages { Page }
 import ./posts
 import ./reports { LinkView }
-import ./rhythm { Prediction, Rhythm }
+import ./rhythm { Rhythm }
+import ./rulings { RuledOut, rules_out, rules_out_any }
 import ./same_signal { Pointer }
 import ./signals { Report }
 import ./stars { StarView }
 import ./state { database, State }
 import ./stray_light { Batch, Flag, Neighbor }
-import ./windows { Window }
 
 pub fn add_routes(edit router: http.Router<Text>) {
   router.read("GET /stars/:id/threads", list)
@@ -48,9 +48,6 @@ pub data ThreadReport {
   ruled_out: RuledOut?,
 }
 
-// The earliest no-dip that rules out a report's period, and the window that it covered.
-pub data RuledOut { by: Text, window: Window }
-
 // All that the thread says of the signal is true of the board, and nothing is left out.
 spec fn Thread.is_true_of(
   self,
@@ -69,7 +66,12 @@ spec fn Thread.follows_from(self, signal: [Report], evidence: Evidence) -> Bool 
     and @star == evidence.star
     and @has_reports(signal, evidence.no_dips)
     and signal.all_distinct(report => report.id)
-    and @has_no_dips(signal, ephemeris.of_signal(signal, evidence.no_dips), evidence.no_dips)
+    and are_decisive(
+      @no_dips,
+      signal,
+      ephemeris.of_signal(signal, evidence.no_dips),
+      evidence.no_dips,
+    )
     and are_ruled_out_ids(
       @ruled_out_ephemerides,
       ephemeris.of_signal(signal, evidence.no_dips),
@@ -100,7 +102,7 @@ spec fn ThreadReport.shows(self, report: Report, above: [Report], watches: [NoDi
     and @posted_at == report.posted_at
     and @rhythm == report.content
     and is_first_link(@link, report, above)
-    and is_first_ruling(@ruled_out, report.content.prediction(), watches)
+    and rulings.is_first(@ruled_out, report.content.prediction(), watches)
 }
 
 spec fn is_first_link(shown: LinkView?, report: Report, above: [Report]) -> Bool {
@@ -114,41 +116,25 @@ spec fn is_first_link(shown: LinkView?, report: Report, above: [Report]) -> Bool
   }
 }
 
-pub spec fn is_first_ruling(shown: RuledOut?, rhythm: Prediction, watches: [NoDip]) -> Bool {
-  match shown {
-    none => every no_dip in watches { not no_dip.content.rules_out(rhythm) }
-    some(ruled_out) => any at in 0..watches.size {
-      ruled_out.by == watches[at].id
-        and watches[at].content.covers_window(rhythm, ruled_out.window)
-        and every earlier in 0..at { not watches[earlier].content.rules_out(rhythm) }
-    }
-  }
-}
-
 spec fn is_decisive(no_dip: NoDip, signal: [Report], ephemerides: [Ephemeris]) -> Bool {
-  (any report in signal { no_dip.content.rules_out(report.content.prediction()) })
-    or any each in ephemerides { no_dip.content.rules_out(each.rhythm) }
+  (any report in signal { rules_out(no_dip.content, report.content.prediction()) })
+    or any each in ephemerides { rules_out(no_dip.content, each.rhythm) }
 }
 
-// The thread has just the no-dips that rule out one of its reports or ephemerides, as they were
+// These are just the no-dips that rule out one of the reports or ephemerides, as they were
 // posted, in order.
-spec fn Thread.has_no_dips(
-  self,
+spec fn are_decisive(
+  shown: [NoDipView],
   signal: [Report],
   ephemerides: [Ephemeris],
   watches: [NoDip],
 ) -> Bool {
   decisive = watches.filter(no_dip => is_decisive(no_dip, signal, ephemerides))
-  @no_dips.size == decisive.size
-    and every at in 0..decisive.size { @no_dips[at].shows(decisive[at]) }
-}
-
-spec fn is_ruled_out(combined: Ephemeris, watches: [NoDip]) -> Bool {
-  any no_dip in watches { no_dip.content.rules_out(combined.rhythm) }
+  shown.size == decisive.size and every at in 0..decisive.size { shown[at].shows(decisive[at]) }
 }
 
 spec fn are_ruled_out_ids(ids: [Text], ephemerides: [Ephemeris], watches: [NoDip]) -> Bool {
-  due = ephemerides.filter(each => is_ruled_out(each, watches))
+  due = ephemerides.filter(each => not rulings.stands(each.rhythm, watches))
   ids.size == due.size and every at in 0..due.size { due[at].reports.first()?.id == ids[at] }
 }
 
@@ -276,12 +262,11 @@ fn Evidence.thread(self, signal: [Report]) -> Thread {
   }
 
   ephemerides = ephemeris.of_signal(signal, @no_dips)
-  decisive = @no_dips.filter(no_dip => rules_out_any(no_dip, signal, ephemerides))
   Thread {
     id: signal[0].id,
     star: @star,
     reports: List.filled_by(signal.size, at => @report(signal[at], above: signal[..at])),
-    no_dips: decisive.map(no_dip => NoDipView(no_dip)),
+    no_dips: decisive_no_dips(signal, ephemerides, @no_dips),
     ruled_out_ephemerides: ruled_out_ids(ephemerides, @no_dips),
     possibly_same_signal: same_signal.pointers(signal, @signals),
     possible_stray_light: @nearby.neighbors.filter_map(neighbor => neighbor.flag(signal)),
@@ -298,44 +283,30 @@ fn Evidence.report(self, report: Report, above: [Report]) -> ThreadReport {
     posted_at: report.posted_at,
     rhythm: report.content,
     link: first_link(report, above),
-    ruled_out: first_ruling(@no_dips, report.content.prediction()),
+    ruled_out: rulings.first(report.content.prediction(), @no_dips),
   }
 }
 
-fn ruling(no_dip: NoDip, rhythm: Prediction) -> RuledOut? {
-  claim (result is not none) == no_dip.content.rules_out(rhythm)
+fn decisive_no_dips(
+  signal: [Report],
+  ephemerides: [Ephemeris],
+  watches: [NoDip],
+) -> List<NoDipView> {
+  claim are_decisive(result, signal, ephemerides, watches)
 
-  window = try no_dip.content.covered_window(rhythm)
-  RuledOut { by: no_dip.id, window }
-}
-
-fn rules_out_any(no_dip: NoDip, signal: [Report], ephemerides: [Ephemeris]) -> Bool {
-  claim result == is_decisive(no_dip, signal, ephemerides)
-
-  signal.any(report => ruling(no_dip, report.content.prediction()) is not none)
-    or ephemerides.any(each => ruling(no_dip, each.rhythm) is not none)
+  reported = signal.map(report => report.content.prediction())
+  combined = ephemerides.map(each => each.rhythm)
+  watches
+    .filter(
+      no_dip => rules_out_any(no_dip.content, reported) or rules_out_any(no_dip.content, combined)
+    )
+    .map(no_dip => NoDipView(no_dip))
 }
 
 fn ruled_out_ids(ephemerides: [Ephemeris], watches: [NoDip]) -> List<Text> {
   claim are_ruled_out_ids(result, ephemerides, watches)
 
-  ephemerides.filter(each => has_ruling(each, watches)).map(each => each.id())
-}
-
-fn has_ruling(combined: Ephemeris, watches: [NoDip]) -> Bool {
-  claim result == is_ruled_out(combined, watches)
-
-  first_ruling(watches, combined.rhythm) is not none
-}
-
-pub fn first_ruling(watches: [NoDip], rhythm: Prediction) -> RuledOut? {
-  claim is_first_ruling(result, rhythm, watches)
-
-  for no_dip in watches {
-    if ruling(no_dip, rhythm) is some(found) { return found }
-  }
-
-  none
+  ephemerides.filter(each => rulings.first(each.rhythm, watches) is not none).map(each => each.id())
 }
 
 fn first_link(report: Report, others: [Report]) -> LinkView? {
