@@ -14,7 +14,6 @@ import ./rulings { RuledOut }
 import ./signals { Report }
 import ./stars { StarView }
 import ./state { database, State }
-import ./threads
 
 pub fn add_routes(edit router: http.Router<Text>) {
   router.read("GET /threads/:id/ephemerides", list)
@@ -80,16 +79,15 @@ fn list(
 // Returns the ephemerides of the thread that the report is in.
 fn with_report(state: State, id: Str, dates: Dates?) -> List<EphemerisView>? {
   star = (try state.reports.get(id)).star
-  all = threads.signals_on(state, star)
-  signal = all.first_where(each => each.any(report => report.id == id))
-    else panic("every report is in a signal")
+  all = signals.on_star(state.reports, star)
+  signal = signals.holding(all, id)
   of_signal(StarView(star, state.star(star)), signal, posts.on_star(state.no_dips, star), dates)
 }
 
 // Returns the star's ephemerides by thread, and then by id.
 pub fn on_star(state: State, star: Str, dates: Dates) -> List<EphemerisView> {
   (view, no_dips) = (StarView(star, state.star(star)), posts.on_star(state.no_dips, star))
-  threads.signals_on(state, star).flat_map(signal => of_signal(view, signal, no_dips, dates))
+  signals.on_star(state.reports, star).flat_map(signal => of_signal(view, signal, no_dips, dates))
 }
 
 fn of_signal(

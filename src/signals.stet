@@ -4,7 +4,7 @@ part signal_lemmas
 
 import ./anchors { firm, is_anchor, is_firm, sharper }
 import ./link
-import ./posts { Entry }
+import ./posts { Entry, Posts }
 import ./rhythm { Rhythm }
 
 pub type Report = Entry<Rhythm>
@@ -87,6 +87,26 @@ spec fn follow_the_rule(signals: [List<Report>], reports: [Report]) -> Bool {
 
 pub spec fn are_signals_of(signals: [List<Report>], reports: [Report]) -> Bool {
   share_out(signals, reports) and follow_the_rule(signals, reports) and are_in_order(signals)
+}
+
+pub fn on_star(stored: Posts<Rhythm>, star: Str) -> List<List<Report>> {
+  claim any reports: List<Report> {
+    posts.are_all_on_star(reports, stored, star) and are_signals_of(result, reports)
+  }
+
+  claim every signal in result { not signal.is_empty() and is_connected(signal) }
+  claim every signal in result { signal.all_distinct(report => report.id) }
+  claim every signal in result {
+    every report in signal { stored.row(report.id)?.star == star }
+  }
+
+  group(posts.on_star(stored, star))
+}
+
+// Returns the signal that has the report. The signals are all of those on the report's star.
+pub fn holding(signals: [List<Report>], report_id: Str) -> read List<Report> {
+  signals.first_where(signal => signal.any(report => report.id == report_id))
+    else panic("every report is in a signal")
 }
 
 pub fn group(reports: [Report]) -> List<List<Report>> {

@@ -165,22 +165,20 @@ fn with_report(state: State, id: Str, from_neighbor: Size) -> Thread? {
   claim if result is some(thread) and state.reports.row(id) is some(post) {
     thread.reports.any(report => report.id == id)
       and thread.is_linked_up()
-      and signals_on(state, post.star)
+      and signals.on_star(state.reports, post.star)
         .any(signal => thread.is_true_of(signal, state, post.star, from_neighbor))
       and thread.possible_stray_light.size <= 200
       and thread.flags_each_star_once()
   }
 
   star = (try state.reports.get(id)).star
-  evidence = Evidence(state, star, signals_on(state, star), from_neighbor)
-  signal = evidence.signals.first_where(each => each.any(report => report.id == id))
-    else panic("every report is in a signal")
-  evidence.thread(signal)
+  evidence = Evidence(state, star, signals.on_star(state.reports, star), from_neighbor)
+  evidence.thread(signals.holding(evidence.signals, id))
 }
 
 // Returns the star's threads whose ids come after `after`, oldest first.
 pub fn on_star(state: State, star: Str, after: Str, limit: Size) -> List<Thread> {
-  spec due = signals_on(state, star).filter(signal => signal[0].id > after)
+  spec due = signals.on_star(state.reports, star).filter(signal => signal[0].id > after)
   claim result.size == min(due.size, limit)
   claim every at in 0..result.size {
     result[at].is_true_of(due[at], state, star, from_neighbor: 0)
@@ -197,26 +195,12 @@ pub fn on_star(state: State, star: Str, after: Str, limit: Size) -> List<Thread>
   // However many stars others put nearby, a thread is small enough to send.
   claim every thread in result { thread.possible_stray_light.size <= 200 }
 
-  all = signals_on(state, star)
+  all = signals.on_star(state.reports, star)
   wanted = all.filter(signal => signal[0].id > after)
   if wanted.is_empty() { return [] }  // The feed may pass over many such stars.
 
   evidence = Evidence(state, star, all, from_neighbor: 0)
   wanted.first_items(limit).map(signal => evidence.thread(signal))
-}
-
-pub fn signals_on(state: State, star: Str) -> List<List<Report>> {
-  claim any reports: List<Report> {
-    posts.are_all_on_star(reports, state.reports, star) and signals.are_signals_of(result, reports)
-  }
-
-  claim every signal in result { not signal.is_empty() and signals.is_connected(signal) }
-  claim every signal in result { signal.all_distinct(report => report.id) }
-  claim every signal in result {
-    every report in signal { state.reports.row(report.id)?.star == star }
-  }
-
-  signals.group(posts.on_star(state.reports, star))
 }
 
 // What all the threads of one star draw on.
@@ -225,7 +209,7 @@ type Evidence { star: StarView, signals: List<List<Report>>, no_dips: List<NoDip
 spec fn Evidence.is_all_on(self, state: State, star_id: Str, from_neighbor: Size) -> Bool {
   state.stars.row(star_id) is some(star)
     and @star == StarView { id: star_id, name: star.name, position: star.position }
-    and @signals == signals_on(state, star_id)
+    and @signals == signals.on_star(state.reports, star_id)
     and posts.are_all_on_star(@no_dips, state.no_dips, star_id)
     and @nearby.is_true_of(state, star_id, star.position, from_neighbor)
     and @nearby.is_within_limits()
@@ -237,7 +221,7 @@ fn Evidence.new(
   take all: List<List<Report>>,
   from_neighbor: Size,
 ) -> Evidence {
-  proved require all == signals_on(state, star_id)
+  proved require all == signals.on_star(state.reports, star_id)
   claim result.is_all_on(state, star_id, from_neighbor)
   claim stray_light.are_different_stars(result.nearby.neighbors)
 
