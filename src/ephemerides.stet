@@ -3,7 +3,7 @@ import error
 import json { Json }
 import server/http { Request, SignedIn }
 import server/verbs { Verbs }
-import ./ephemeris { Ephemeris }
+import ./combining { Ephemeris }
 import ./no_dips { NoDip }
 import ./pages { Page }
 import ./planet { Planet }
@@ -56,7 +56,7 @@ pub proof fn no_window_misses_the_planet(
   real: Planet,
 ) {
   require combined.is_sound() and shown.shows(combined, no_dips, dates)
-  require ephemeris.fits_all(real, combined.reports)
+  require combining.fits_all(real, combined.reports)
   claim every due in shown.windows { real.dips_inside(due.window(), shown.rhythm.duration) } by {
     planet.each_window_holds_a_dip(real, shown.rhythm, due.window())
   }
@@ -81,30 +81,30 @@ fn with_report(state: State, id: Str, dates: Dates?) -> List<EphemerisView>? {
   star = (try state.reports.get(id)).star
   all = signals.on_star(state.reports, star)
   signal = signals.holding(all, id)
-  of_signal(StarView(star, state.star(star)), signal, posts.on_star(state.no_dips, star), dates)
+  views_of(StarView(star, state.star(star)), signal, posts.on_star(state.no_dips, star), dates)
 }
 
 // Returns the star's ephemerides by thread, and then by id.
 pub fn on_star(state: State, star: Str, dates: Dates) -> List<EphemerisView> {
   (view, no_dips) = (StarView(star, state.star(star)), posts.on_star(state.no_dips, star))
-  signals.on_star(state.reports, star).flat_map(signal => of_signal(view, signal, no_dips, dates))
+  signals.on_star(state.reports, star).flat_map(signal => views_of(view, signal, no_dips, dates))
 }
 
-fn of_signal(
+fn views_of(
   star: StarView,
   signal: [Report],
   no_dips: [NoDip],
   dates: Dates?,
 ) -> List<EphemerisView> {
   proved require signal.all_distinct(report => report.id)
-  spec all = ephemeris.of_signal(signal, no_dips)
+  spec all = combining.ephemerides_of(signal, no_dips)
   claim every shown in result { shown.star == star and signal.first()?.id == shown.thread }
-  claim ephemeris.share_out(all, ephemeris.standing(signal, no_dips))
+  claim combining.share_out(all, combining.standing(signal, no_dips))
   claim result.size == all.size and every at in 0..all.size {
     all[at].is_sound() and result[at].shows(all[at], no_dips, dates)
   }
 
-  ephemeris.of_signal(signal, no_dips)
+  combining.ephemerides_of(signal, no_dips)
     .map(each => EphemerisView(each, star, signal[0].id, no_dips, dates))
 }
 

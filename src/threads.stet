@@ -3,7 +3,7 @@ import error
 import json { Json }
 import server/http { Request, SignedIn }
 import server/verbs { Verbs }
-import ./ephemeris { Ephemeris }
+import ./combining { Ephemeris }
 import ./link
 import ./no_dips { NoDip, NoDipView }
 import ./pages { Page }
@@ -69,12 +69,12 @@ spec fn Thread.follows_from(self, signal: [Report], evidence: Evidence) -> Bool 
     and are_decisive(
       @no_dips,
       signal,
-      ephemeris.of_signal(signal, evidence.no_dips),
+      combining.ephemerides_of(signal, evidence.no_dips),
       evidence.no_dips,
     )
     and are_ruled_out_ids(
       @ruled_out_ephemerides,
-      ephemeris.of_signal(signal, evidence.no_dips),
+      combining.ephemerides_of(signal, evidence.no_dips),
       evidence.no_dips,
     )
     and same_signal.are_pointers_of(@possibly_same_signal, signal, evidence.signals)
@@ -245,7 +245,7 @@ fn Evidence.thread(self, signal: [Report]) -> Thread {
     link.agreement_is_mutual(a.content, b.content)
   }
 
-  ephemerides = ephemeris.of_signal(signal, @no_dips)
+  ephemerides = combining.ephemerides_of(signal, @no_dips)
   Thread {
     id: signal[0].id,
     star: @star,

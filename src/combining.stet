@@ -43,7 +43,7 @@ pub spec fn standing(signal: [Report], no_dips: [NoDip]) -> [Report] {
 }
 
 // Returns a thread's ephemerides, which combine those of its reports that aren't ruled out.
-pub fn of_signal(signal: [Report], no_dips: [NoDip]) -> List<Ephemeris> {
+pub fn ephemerides_of(signal: [Report], no_dips: [NoDip]) -> List<Ephemeris> {
   proved require signal.all_distinct(report => report.id)
   claim share_out(result, standing(signal, no_dips))
   claim every each in result { each.is_sound() }
