@@ -6,7 +6,8 @@ import ./pages { Page }
 import ./posts
 import ./stars { StarView }
 import ./state { database, State }
-import ./threads { Thread }
+import ./thread_view { Thread }
+import ./threads
 
 pub fn add_routes(edit router: http.Router<Text>) {
   router.write("PUT /follows/:id", follow)
