@@ -6,7 +6,8 @@ import server/verbs { Verbs }
 import ./pages { Page, PageSize }
 import ./posts
 import ./sky { Position }
-import ./state { database, is_safe_to_show, name_key, Star, StarName }
+import ./star_names { name_key, NewName }
+import ./state { database, Star }
 
 pub fn add_routes(edit router: http.Router<Text>) {
   router.write("POST /stars", create)
@@ -22,10 +23,6 @@ pub StarView is Json
 pub fn StarView.new(id: Str, star: Star) -> StarView {
   StarView { id, name: star.name, position: star.position }
 }
-
-type NewName = StarName
-  where not name_key(it).is_empty(), "must have a visible character",
-    is_safe_to_show(it), "can't have a control character, a line break or a change of direction"
 
 data NewStar is Json { name: NewName, position: Position }
 
