@@ -56,20 +56,6 @@ pub spec fn are_all_but_on<T: Copy + Owned + Equal>(
   }
 }
 
-pub fn remove_all_on<T: Copy + Owned + Equal>(edit posts: Posts<T>, star: Str) {
-  claim are_all_but_on(posts, old posts, star)
-  claim posts.count_by(it => it.star, star) == 0
-
-  ids = posts.all_with_key(it => it.star, star).keys()
-  for done, id in ids {
-    invariant every key: Text {
-      posts.row(key) == if ids[..done].has(key) { none } else { (old posts).row(key) }
-    }
-
-    posts.remove(id)
-  }
-}
-
 // A star's posts are compared in pairs whenever it's read, which is why they're limited. One
 // member's share of them is limited so that they can't shut the others out.
 const max_per_star = 500

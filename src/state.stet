@@ -5,6 +5,7 @@ import ./posts { Posts }
 import ./rhythm { Rhythm }
 import ./sky { Position }
 import ./star_names { is_safe_to_show, name_key, StarName }
+import ./tables
 import ./watch { Watch }
 
 // The keeper is the member who answers for the position. A star outlasts its keeper's account,
@@ -68,28 +69,14 @@ pub fn State.remove_star(edit self, id: Str) {
   // A new table won't compile until it's listed here.
   State { stars: _, reports: _, no_dips: _, follows: _ } = self
   @stars.remove(id)
-  posts.remove_all_on(edit @reports, id)
-  posts.remove_all_on(edit @no_dips, id)
-  remove_follows_of(edit @follows, id)
+  tables.remove_all(edit @reports, @reports.all_with_key(it => it.star, id).keys())
+  tables.remove_all(edit @no_dips, @no_dips.all_with_key(it => it.star, id).keys())
+  tables.remove_all(edit @follows, @follows.all_with_key(it => it.star, id).keys())
 }
 
 spec fn are_all_but_of(left: Follows, all: Follows, star: Str) -> Bool {
   every key: (Text, Text) {
     left.row(key) == if key.1 == star { none } else { all.row(key) }
-  }
-}
-
-fn remove_follows_of(edit follows: Follows, star: Str) {
-  claim are_all_but_of(follows, old follows, star)
-  claim follows.count_by(it => it.star, star) == 0
-
-  keys = follows.all_with_key(it => it.star, star).keys()
-  for done, follow in keys {
-    invariant every key: (Text, Text) {
-      follows.row(key) == if keys[..done].has(key) { none } else { (old follows).row(key) }
-    }
-
-    follows.remove(follow)
   }
 }
 
