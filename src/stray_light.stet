@@ -1,179 +1,17 @@
-// Finds a signal's rhythm on nearby stars, since one star's light can leak into another's.
+// Flags a signal's rhythm on a nearby star, since one star's light can leak into another's.
 import ./link { Link, weakness }
-import ./posts
+import ./neighbors { Neighbor }
 import ./reports { LinkView }
 import ./signals { Report }
-import ./sky { nearby_band, Position }
 import ./stars { StarView }
-import ./state { State }
-
-pub type Neighbor { star: StarView, arcseconds: F64, reports: List<Report> }
-
-// The second test follows from the first, since two stars are at least as far apart as their
-// declinations. No proof can see that through the trigonometry, so sky.tests tests it.
-spec fn is_surely_near(here: Position, there: Position) -> Bool {
-  here.is_near(there) and (here.dec.units - there.dec.units).abs() * 3600 <= 150 * 1_000_000_000
-}
-
-// A star with no reports can't share a rhythm, so it doesn't count.
-spec fn is_neighbor(state: State, star_id: Str, position: Position, other: Str) -> Bool {
-  other != star_id
-    and state.stars.row(other) is some(star)
-    and is_surely_near(position, star.position)
-    and any report: Text { state.reports.row(report)?.star == other }
-}
-
-spec fn is_other_near_star(state: State, star_id: Str, position: Position, other: Str) -> Bool {
-  other != star_id and state.stars.row(other) is some(star) and position.is_near(star.position)
-}
-
-spec fn is_nearer(state: State, position: Position, id: Str, other_id: Str) -> Bool {
-  state.stars.row(id) is some(star)
-    and state.stars.row(other_id) is some(other)
-    and position.arcseconds_to(star.position) < position.arcseconds_to(other.position)
-}
-
-// The nearest is first, and of two that are as near, the older.
-fn neighbor_ids(state: State, star_id: Str, position: Position) -> List<Text> {
-  // These are the stars that a look at every one on the board would find.
-  claim every id in result { is_other_near_star(state, star_id, position, id) }
-  claim every other: Text {
-    if is_neighbor(state, star_id, position, other) { result.has(other) }
-  }
-
-  claim result.all_distinct(id => id)
-  claim every later in 0..result.size {
-    every earlier in 0..later {
-      not is_nearer(state, position, result[later], result[earlier])
-    }
-  }
-
-  band = state.stars
-    .all_by(it => it.declination)
-    .from((position.dec - nearby_band).units)
-    .through((position.dec + nearby_band).units)
-
-  prove every other: Text {
-    if is_neighbor(state, star_id, position, other) { band.rows_left().get(other) is not none }
-  }
-
-  var distances = Map<Text, F64>()
-  for row in band {
-    invariant every id, _ in distances { is_other_near_star(state, star_id, position, id) }
-    invariant every id, arcseconds in distances {
-      state.stars.row(id) is some(star)
-        and identical(arcseconds, position.arcseconds_to(star.position))
-    }
-
-    invariant every other: Text {
-      if is_neighbor(state, star_id, position, other) and _rest.rows_left().get(other) is none {
-        distances.has(other)
-      }
-    }
-
-    (id, star) = (row.key(), row.value())
-    if id == star_id or not position.is_near(star.position) { continue }
-    if state.reports.count_by(it => it.star, id) == 0 { continue }
-    distances[id] = position.arcseconds_to(star.position)
-  }
-
-  distances.entry_list().sorted_by(entry => (entry.value, entry.key[..])).map(entry => entry.key)
-}
-
-// It has that star's name and place, and all of its reports.
-spec fn Neighbor.is_true_of(self, state: State, id: Str) -> Bool {
-  state.stars.row(id) is some(star)
-    and @star == StarView { id, name: star.name, position: star.position }
-    and posts.are_all_on_star(@reports, state.reports, id)
-}
-
-fn Neighbor.new(state: State, id: Str, seen_from: Position) -> Neighbor {
-  claim result.is_true_of(state, id)
-
-  star = state.star(id)
-  Neighbor {
-    star: StarView(id, star),
-    arcseconds: seen_from.arcseconds_to(star.position),
-    reports: posts.on_star(state.reports, id),
-  }
-}
-
-// Any member can add stars to a spot, so a thread looks at only so many. If there are more, `next`
-// is where the following batch starts among the star's neighbors.
-pub data Batch { neighbors: List<Neighbor>, next: Size? }
-
-const max_batch_stars = 200
-const max_batch_reports = 2_000
-
-spec fn report_count(neighbors: [Neighbor]) -> Int {
-  neighbors.sum(neighbor => neighbor.reports.size)
-}
-
-pub spec fn are_different_stars(neighbors: [Neighbor]) -> Bool {
-  neighbors.all_distinct(neighbor => neighbor.star.id)
-}
-
-// However much others post nearby, there's a limit to what a thread is compared with. The last
-// neighbor may take it past that, by the quota of one star.
-pub spec fn Batch.is_within_limits(self) -> Bool {
-  @neighbors.size <= 200
-    and every at in 0..@neighbors.size { report_count(@neighbors[..at]) < 2_000 }
-}
-
-// It skips no neighbor, and stops short of the last only if it's full, and says so.
-pub spec fn Batch.is_true_of(
-  self,
-  state: State,
-  star_id: Str,
-  position: Position,
-  from: Size,
-) -> Bool {
-  ids = neighbor_ids(state, star_id, position)
-  end = from + @neighbors.size
-  (every at in 0..@neighbors.size {
-    from + at < ids.size and @neighbors[at].is_true_of(state, ids[from + at])
-  })
-    and match @next {
-      none => end >= ids.size
-      some(next) =>
-        next == end < ids.size and (@neighbors.size == 200 or report_count(@neighbors) >= 2_000)
-    }
-}
-
-pub fn Batch.new(state: State, star_id: Str, position: Position, from: Size) -> Batch {
-  claim result.is_true_of(state, star_id, position, from)
-  claim result.is_within_limits()
-  claim are_different_stars(result.neighbors)
-
-  // A reader who isn't told of more neighbors has missed none.
-  claim every other: Text {
-    if from == 0 and result.next is none and is_neighbor(state, star_id, position, other) {
-      any neighbor in result.neighbors { neighbor.star.id == other }
-    }
-  }
-
-  ids = neighbor_ids(state, star_id, position)
-  var neighbors = List<Neighbor>(), reports = 0
-  for at in min(from, ids.size)..ids.size {
-    if neighbors.size == max_batch_stars or reports >= max_batch_reports {
-      return Batch { neighbors, next: at }
-    }
-
-    neighbor = Neighbor(state, ids[at], seen_from: position)
-    reports += neighbor.reports.size
-    neighbors.push(neighbor)
-  }
-
-  Batch { neighbors, next: none }
-}
 
 // `report` is one of the signal's, and `link` leads from it to one on the other star. A flag
 // doesn't say which of the two stars is the source.
 pub data Flag { star: StarView, arcseconds: F64, report: Text, link: LinkView }
 
-pub spec fn Neighbor.shares_rhythm(self, signal: [Report]) -> Bool {
+pub spec fn shares_rhythm(signal: [Report], neighbor: Neighbor) -> Bool {
   any ours in signal {
-    any theirs in @reports { signals.agree(ours, theirs) }
+    any theirs in neighbor.reports { signals.agree(ours, theirs) }
   }
 }
 
@@ -201,6 +39,8 @@ spec fn Pair.is_strongest(self, signal: [Report], others: [Report]) -> Bool {
   }
 }
 
+// The link is checked twice. `states` says that it's the one that was ranked, which `link.between`
+// gave. `is_true_of` says that it's true of the two rhythms, and doesn't go through that function.
 pub spec fn Flag.is_true_of(self, signal: [Report], neighbor: Neighbor) -> Bool {
   @star == neighbor.star and any pair: Pair {
     pair.is_strongest(signal, neighbor.reports)
@@ -211,16 +51,16 @@ pub spec fn Flag.is_true_of(self, signal: [Report], neighbor: Neighbor) -> Bool 
   }
 }
 
-pub fn Neighbor.flag(self, signal: [Report]) -> Flag? {
-  claim (result is not none) == @shares_rhythm(signal)
-  claim if result is some(flag) { flag.is_true_of(signal, self) }
+pub fn flag(signal: [Report], neighbor: Neighbor) -> Flag? {
+  claim (result is not none) == shares_rhythm(signal, neighbor)
+  claim if result is some(shown) { shown.is_true_of(signal, neighbor) }
 
-  pair = try strongest_pair(signal, @reports)
+  pair = try strongest_pair(signal, neighbor.reports)
   Flag {
-    star: @star,
-    arcseconds: (@arcseconds * 100.0).round() / 100.0,
+    star: neighbor.star,
+    arcseconds: (neighbor.arcseconds * 100.0).round() / 100.0,
     report: signal[pair.ours].id,
-    link: LinkView(@reports[pair.theirs].id, pair.link),
+    link: LinkView(neighbor.reports[pair.theirs].id, pair.link),
   }
 }
 

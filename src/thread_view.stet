@@ -3,6 +3,7 @@
 import json { Json }
 import ./combining { Ephemeris }
 import ./link
+import ./neighbors { are_different_stars, Batch, Neighbor }
 import ./no_dips { NoDip, NoDipView }
 import ./posts
 import ./reports { LinkView }
@@ -12,7 +13,7 @@ import ./same_signal { Pointer }
 import ./signals { Report }
 import ./stars { StarView }
 import ./state { State }
-import ./stray_light { Batch, Flag, Neighbor }
+import ./stray_light { Flag }
 
 // Its id is that of its earliest report. It has the no-dips that rule out any of its reports or
 // ephemerides. Its flags cover one batch of the star's neighbors, and `next_neighbor` is there if
@@ -124,7 +125,7 @@ spec fn are_ruled_out_ids(ids: [Text], ephemerides: [Ephemeris], no_dips: [NoDip
 
 // The thread has a flag for just those neighbors on which a report agrees with one of its own.
 spec fn Thread.has_flags(self, signal: [Report], neighbors: [Neighbor]) -> Bool {
-  sharing = neighbors.filter(neighbor => neighbor.shares_rhythm(signal))
+  sharing = neighbors.filter(neighbor => stray_light.shares_rhythm(signal, neighbor))
   @possible_stray_light.size == sharing.size
     and every at in 0..sharing.size { @possible_stray_light[at].is_true_of(signal, sharing[at]) }
 }
@@ -154,7 +155,7 @@ pub fn Evidence.new(
 ) -> Evidence {
   proved require all == signals.on_star(state.reports, star_id)
   claim result.is_all_on(state, star_id, from_neighbor)
-  claim stray_light.are_different_stars(result.nearby.neighbors)
+  claim are_different_stars(result.nearby.neighbors)
 
   star = state.star(star_id)
   Evidence {
@@ -170,7 +171,7 @@ pub fn Evidence.thread(self, signal: [Report]) -> Thread {
   proved require signal.all_distinct(report => report.id)
   claim result.follows_from(signal, self)
   claim if signals.is_connected(signal) { result.is_linked_up() }
-  claim if stray_light.are_different_stars(@nearby.neighbors) { result.flags_each_star_once() }
+  claim if are_different_stars(@nearby.neighbors) { result.flags_each_star_once() }
 
   prove every a: Report, b: Report { signals.agree(a, b) == signals.agree(b, a) } by {
     link.agreement_is_mutual(a.content, b.content)
@@ -184,7 +185,9 @@ pub fn Evidence.thread(self, signal: [Report]) -> Thread {
     no_dips: decisive_no_dips(signal, ephemerides, @no_dips),
     ruled_out_ephemerides: ruled_out_ids(ephemerides, @no_dips),
     possibly_same_signal: same_signal.pointers(signal, @signals),
-    possible_stray_light: @nearby.neighbors.filter_map(neighbor => neighbor.flag(signal)),
+    possible_stray_light: @nearby.neighbors.filter_map(
+      neighbor => stray_light.flag(signal, neighbor)
+    ),
     next_neighbor: @nearby.next,
   }
 }
