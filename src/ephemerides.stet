@@ -33,6 +33,7 @@ pub data EphemerisView {
 
 pub EphemerisView is Json
 
+// The claim writes README.md's number out and doesn't use this, so that one slip can't change both.
 const max_windows = 20
 
 spec fn EphemerisView.shows(self, combined: Ephemeris, no_dips: [NoDip], dates: Dates?) -> Bool {

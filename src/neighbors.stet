@@ -12,22 +12,20 @@ pub type Neighbor {
   pub readonly reports: List<Report>,
 }
 
-// The second test follows from the first, since two stars are at least as far apart as their
-// declinations. No proof can see that through the trigonometry, so sky.tests tests it.
-spec fn is_surely_near(here: Position, there: Position) -> Bool {
-  here.is_near(there) and (here.dec.units - there.dec.units).abs() * 3600 <= 150 * 1_000_000_000
-}
-
 // A star with no reports can't share a rhythm, so it doesn't count.
 spec fn is_neighbor(state: State, star_id: Str, position: Position, other: Str) -> Bool {
   other != star_id
     and state.stars.row(other) is some(star)
-    and is_surely_near(position, star.position)
+    and position.is_near(star.position)
     and any report: Text { state.reports.row(report)?.star == other }
 }
 
-spec fn is_other_near_star(state: State, star_id: Str, position: Position, other: Str) -> Bool {
-  other != star_id and state.stars.row(other) is some(star) and position.is_near(star.position)
+// This is true of every neighbor, since two stars are at least as far apart as their declinations.
+// No proof can see that through the trigonometry, so sky.tests tests it.
+spec fn must_be_found(state: State, star_id: Str, position: Position, other: Str) -> Bool {
+  is_neighbor(state, star_id, position, other)
+    and state.stars.row(other) is some(star)
+    and (position.dec.units - star.position.dec.units).abs() * 3600 <= 150 * 1_000_000_000
 }
 
 spec fn is_nearer(state: State, position: Position, id: Str, other_id: Str) -> Bool {
@@ -39,9 +37,9 @@ spec fn is_nearer(state: State, position: Position, id: Str, other_id: Str) -> B
 // The nearest is first, and of two that are as near, the older.
 fn neighbor_ids(state: State, star_id: Str, position: Position) -> List<Text> {
   // These are the stars that a look at every one on the board would find.
-  claim every id in result { is_other_near_star(state, star_id, position, id) }
+  claim every id in result { is_neighbor(state, star_id, position, id) }
   claim every other: Text {
-    if is_neighbor(state, star_id, position, other) { result.has(other) }
+    if must_be_found(state, star_id, position, other) { result.has(other) }
   }
 
   claim result.all_distinct(id => id)
@@ -57,26 +55,26 @@ fn neighbor_ids(state: State, star_id: Str, position: Position) -> List<Text> {
     .through((position.dec + nearby_band).units)
 
   prove every other: Text {
-    if is_neighbor(state, star_id, position, other) { band.rows_left().get(other) is not none }
+    if must_be_found(state, star_id, position, other) { band.rows_left().get(other) is not none }
   }
 
   var distances = Map<Text, F64>()
   for row in band {
-    invariant every id, _ in distances { is_other_near_star(state, star_id, position, id) }
+    invariant every id, _ in distances { is_neighbor(state, star_id, position, id) }
     invariant every id, arcseconds in distances {
       state.stars.row(id) is some(star)
         and identical(arcseconds, position.arcseconds_to(star.position))
     }
 
     invariant every other: Text {
-      if is_neighbor(state, star_id, position, other) and _rest.rows_left().get(other) is none {
+      if must_be_found(state, star_id, position, other) and _rest.rows_left().get(other) is none {
         distances.has(other)
       }
     }
 
     (id, star) = (row.key(), row.value())
     if id == star_id or not position.is_near(star.position) { continue }
-    if state.reports.count_by(it => it.star, id) == 0 { continue }
+    if not posts.has_any_on(state.reports, id) { continue }
     distances[id] = position.arcseconds_to(star.position)
   }
 
@@ -105,6 +103,7 @@ fn Neighbor.new(state: State, id: Str, seen_from: Position) -> Neighbor {
 // is where the following batch starts among the star's neighbors.
 pub data Batch { neighbors: List<Neighbor>, next: Size? }
 
+// The claims write README.md's numbers out and don't use these, so that one slip can't change both.
 const max_batch_stars = 200
 const max_batch_reports = 2_000
 
@@ -150,7 +149,7 @@ pub fn Batch.new(state: State, star_id: Str, position: Position, from: Size) -> 
 
   // A reader who isn't told of more neighbors has missed none.
   claim every other: Text {
-    if from == 0 and result.next is none and is_neighbor(state, star_id, position, other) {
+    if from == 0 and result.next is none and must_be_found(state, star_id, position, other) {
       any neighbor in result.neighbors { neighbor.star.id == other }
     }
   }

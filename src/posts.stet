@@ -38,6 +38,12 @@ pub fn withdraw_all<T: Copy + Owned>(edit posts: Posts<T>, tx: Tx) {
   for id in posts.all_with_key(it => it.author, tx.user_id).keys() { posts.remove(id) }
 }
 
+pub fn has_any_on<T: Copy + Owned>(posts: Posts<T>, star: Str) -> Bool {
+  claim result == any id: Text { posts.row(id)?.star == star }
+
+  posts.count_by(it => it.star, star) > 0
+}
+
 pub fn has_other_author<T: Copy + Owned>(posts: Posts<T>, star: Str, member: Str) -> Bool {
   claim result == any id: Text {
     posts.row(id) is some(post) and post.star == star and post.author != member

@@ -172,7 +172,8 @@ pub State is saved_state.Stored {
     kept_star_exists = tx.keeps_rule("a post is about a star on the board", star_exists)
     proved require kept_star_exists
 
-    // This isn't a rule of the type, since an older board may hold longer ones.
+    // This isn't a rule of the type, since an older board may hold longer ones. It doesn't call
+    // the route's `is_too_long`, so a slip there can't change it too.
     short_watches =
       no_dips.all_new_values(before.no_dips, post => post.content, it => it.end - it.start <= 200)
     kept_short_watches = tx.keeps_rule("a new watch is at most 200 days long", short_watches)

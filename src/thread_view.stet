@@ -75,6 +75,10 @@ pub spec fn Thread.flags_each_star_once(self) -> Bool {
   @possible_stray_light.all_distinct(flag => flag.star.id)
 }
 
+// However many stars others put nearby, a thread is small enough to send. The number is
+// README.md's, and not the constant that ends a batch, so that one slip can't change both.
+pub spec fn Thread.has_few_flags(self) -> Bool { @possible_stray_light.size <= 200 }
+
 // The thread has the signal's reports as they were posted, in order.
 spec fn Thread.has_reports(self, signal: [Report], no_dips: [NoDip]) -> Bool {
   @reports.size == signal.size

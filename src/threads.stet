@@ -34,7 +34,7 @@ fn with_report(state: State, id: Str, from_neighbor: Size) -> Thread? {
       and thread.is_linked_up()
       and signals.on_star(state.reports, post.star)
         .any(signal => thread.is_true_of(signal, state, post.star, from_neighbor))
-      and thread.possible_stray_light.size <= 200
+      and thread.has_few_flags()
       and thread.flags_each_star_once()
   }
 
@@ -58,9 +58,7 @@ pub fn on_star(state: State, star: Str, after: Str, limit: Size) -> List<Thread>
 
   claim every thread in result { thread.is_linked_up() }
   claim every thread in result { thread.flags_each_star_once() }
-
-  // However many stars others put nearby, a thread is small enough to send.
-  claim every thread in result { thread.possible_stray_light.size <= 200 }
+  claim every thread in result { thread.has_few_flags() }
 
   all = signals.on_star(state.reports, star)
   wanted = all.filter(signal => signal[0].id > after)
