@@ -6,7 +6,7 @@ import server/verbs { Verbs }
 import ./combining { Ephemeris }
 import ./no_dips { NoDip }
 import ./pages { Page }
-import ./planet { Planet }
+import ./planet { Orbit, Planet }
 import ./planning { Dates, DueWindow, OptionalDates }
 import ./posts
 import ./rhythm { Prediction }
@@ -59,7 +59,13 @@ pub proof fn no_window_misses_the_planet(
   require combined.is_sound() and shown.shows(combined, no_dips, dates)
   require combining.fits_all(real, combined.reports)
   claim every due in shown.windows { real.dips_inside(due.window(), shown.rhythm.duration) } by {
-    planet.each_window_holds_a_dip(real, shown.rhythm, due.window())
+    prove every reported: Orbit {
+      if real.fits_at(reported, shown.rhythm) {
+        real.dips_inside(due.window(), shown.rhythm.duration)
+      }
+    } by {
+      planet.each_window_holds_its_dip(real, reported, shown.rhythm, due.window())
+    }
   }
 }
 

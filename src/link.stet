@@ -1,5 +1,7 @@
 // Links between rhythms, at the simplest ratio at which they agree.
 import ./agreement { Beat, Ratio, Term, beats_apart, can_be_apart, explains, fits_period }
+import ./fraction { is_within, Rational }
+import ./planet { Orbit, Planet }
 import ./rhythm { Days, Rhythm }
 
 // The timing is ambiguous if the dips are too far apart, or too vague, to count the beats between
@@ -179,30 +181,29 @@ pub proof fn both_sides_see_the_same_link(a: Rhythm, b: Rhythm) {
   }
 }
 
-// A planet that dims its star at `epoch`, and every `period` before and after.
-pub spec data Planet { period: Int, epoch: Int }
-
-// The observer took `multiple` orbits for one, and timed the dip of orbit number `orbit`.
-pub spec fn is_honest(rhythm: Rhythm, planet: Planet, multiple: Int, orbit: Int) -> Bool {
-  (multiple * planet.period - rhythm.period.units).abs() <= rhythm.period_uncertainty.units
-    and (planet.epoch + orbit * planet.period - rhythm.dip_time.units).abs()
-      <= rhythm.dip_time_uncertainty.units
+// The observer took `multiple` orbits for one, and timed the dip of that orbit.
+pub spec fn is_honest(rhythm: Rhythm, real: Planet, multiple: Int, orbit: Orbit) -> Bool {
+  mistaken = Rational { top: multiple * real.period, bottom: real.parts }
+  real.parts > 0
+    and is_within(mistaken, rhythm.period, rhythm.period_uncertainty)
+    and is_within(real.dip(orbit), rhythm.dip_time, rhythm.dip_time_uncertainty)
 }
 
 // Two observers of one planet always find each other, whichever of its dips they saw.
 pub proof fn honest_reports_are_linked(
-  planet: Planet,
+  real: Planet,
   a: Rhythm,
   b: Rhythm,
   ratio: Ratio,
-  a_orbit: Int,
-  b_orbit: Int,
+  a_orbit: Orbit,
+  b_orbit: Orbit,
 ) {
   require is_in_lowest_terms(ratio)
-  require is_honest(a, planet, ratio.first, a_orbit) and is_honest(b, planet, ratio.second, b_orbit)
+  require is_honest(a, real, ratio.first, a_orbit) and is_honest(b, real, ratio.second, b_orbit)
   claim between(a, b) is not none
 
-  prove explains(Beat { length: planet.period, parts: 1 }, (a_orbit - b_orbit).abs(), a, b, ratio)
+  beat = Beat { length: real.period, parts: real.parts }
+  prove explains(beat, (a_orbit.number - b_orbit.number).abs(), a, b, ratio)
 }
 
 pub proof fn links_ignore_durations(a: Rhythm, b: Rhythm) {

@@ -1,6 +1,6 @@
 // What it means for a planet to fit a rhythm. Only claims use this.
 import ./fraction { is_within, Rational }
-import ./rhythm { Period, Prediction }
+import ./rhythm { Days, Period, Prediction }
 import ./windows { Window }
 
 // It dips at `epoch`, and every `period` before and after. Both are in billionths of a day, times
@@ -48,31 +48,41 @@ pub proof fn any_dip_can_be_the_epoch(planet: Planet, epoch: Orbit, rhythm: Pred
   }
 }
 
-// One of its dips would lie wholly inside the window, even if it lasted this long.
-pub spec fn Planet.dips_inside(self, window: Window, duration: Period?) -> Bool {
+// That dip would lie wholly from `start` through `end`, even if it lasted this long.
+pub spec fn Planet.dips_between(
+  self,
+  orbit: Orbit,
+  start: Days,
+  end: Days,
+  duration: Period?,
+) -> Bool {
   length = duration?.units else 0
-  any orbit: Orbit {
-    (2 * window.start.units + length) * @parts
-      <= 2 * @dip(orbit).top
-      <= (2 * window.end.units - length) * @parts
-  }
+  (2 * start.units + length) * @parts <= 2 * @dip(orbit).top <= (2 * end.units - length) * @parts
 }
 
-pub proof fn each_window_holds_a_dip(planet: Planet, rhythm: Prediction, window: Window) {
-  require planet.fits(rhythm) and window.is_of(rhythm)
-  claim planet.dips_inside(window, rhythm.duration)
+pub spec fn Planet.dips_inside(self, window: Window, duration: Period?) -> Bool {
+  any orbit: Orbit { @dips_between(orbit, window.start, window.end, duration) }
+}
+
+// The dip that a window is for, if this one was reported.
+pub spec fn Orbit.due_in(self, window: Window) -> Orbit { Orbit { number: @number + window.cycle } }
+
+pub proof fn each_window_holds_its_dip(
+  planet: Planet,
+  reported: Orbit,
+  rhythm: Prediction,
+  window: Window,
+) {
+  require planet.fits_at(reported, rhythm) and window.is_of(rhythm)
+  claim planet.dips_between(reported.due_in(window), window.start, window.end, rhythm.duration)
 
   drift = window.cycle * (planet.period - rhythm.period.units * planet.parts)
   prove drift.abs() <= window.cycle.abs() * rhythm.period_uncertainty.units * planet.parts
-  prove every orbit: Orbit {
-    if planet.fits_at(orbit, rhythm) { planet.dips_inside(window, rhythm.duration) }
-  } by {
-    time = planet.dip(Orbit { number: orbit.number + window.cycle }).top
-    length = rhythm.duration?.units else 0
-    half = (length + 1) / 2
-    prove (window.start.units + half) * planet.parts
-      <= time
-      <= (window.end.units - half) * planet.parts
-    prove length * planet.parts <= 2 * half * planet.parts
-  }
+  time = planet.dip(reported.due_in(window)).top
+  length = rhythm.duration?.units else 0
+  half = (length + 1) / 2
+  prove (window.start.units + half) * planet.parts
+    <= time
+    <= (window.end.units - half) * planet.parts
+  prove length * planet.parts <= 2 * half * planet.parts
 }

@@ -1,7 +1,8 @@
 // What no-dips rule out. A watch rules out a rhythm if it covered one of its windows whole, and
 // that's the same for a report's rhythm and for an ephemeris'.
 import ./no_dips { NoDip }
-import ./rhythm { Prediction, Rhythm }
+import ./planet { Orbit, Planet }
+import ./rhythm { Prediction }
 import ./watch { Watch }
 import ./windows { least_margin, Window }
 
@@ -83,17 +84,20 @@ fn covered_cycles(watch: Watch, rhythm: Prediction) -> (Int, Int) {
   (earliest, latest)
 }
 
-// A real planet is never ruled out by someone who watched between its dips. Whatever its true
-// period and timing are, within the uncertainties, it would have dipped during the watch.
+// A real planet is never ruled out by someone who watched between its dips. If it fits the rhythm,
+// the whole of the dip that the ruling names would have come during the watch.
 pub proof fn a_real_planet_would_have_dipped(
+  real: Planet,
+  reported: Orbit,
+  rhythm: Prediction,
   watch: Watch,
-  rhythm: Rhythm,
-  true_period: Int,
-  true_dip_time: Int,
 ) {
-  require (true_period - rhythm.period.units).abs() <= rhythm.period_uncertainty.units
-  require (true_dip_time - rhythm.dip_time.units).abs() <= rhythm.dip_time_uncertainty.units
-  claim if covered_window(watch, rhythm.prediction()) is some(window) {
-    watch.start.units <= true_dip_time + window.cycle * true_period <= watch.end.units
+  require real.fits_at(reported, rhythm)
+  claim if covered_window(watch, rhythm) is some(window) {
+    real.dips_between(reported.due_in(window), watch.start, watch.end, rhythm.duration)
+  }
+
+  if covered_window(watch, rhythm) is some(window) {
+    planet.each_window_holds_its_dip(real, reported, rhythm, window)
   }
 }

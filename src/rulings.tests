@@ -1,4 +1,4 @@
-import ./rhythm { Days }
+import ./rhythm { Days, Rhythm }
 import ./samples { on_day, rhythm_of }
 
 const ten_days = rhythm_of((10, 0.01), (0, 0.1)).prediction()
