@@ -32,7 +32,7 @@ pub spec fn Ephemeris.is_sound(self) -> Bool {
 }
 
 // No report is lost, shown twice or brought in from elsewhere.
-pub spec fn share_out(ephemerides: [Ephemeris], reports: [Report]) -> Bool {
+pub spec fn use_each_once(ephemerides: [Ephemeris], reports: [Report]) -> Bool {
   (every each in ephemerides { not each.reports.is_empty() }) and every report: Report {
     ephemerides.sum(each => copies(each.reports, report)) == copies(reports, report)
   }
@@ -45,7 +45,7 @@ pub spec fn standing(signal: [Report], no_dips: [NoDip]) -> [Report] {
 // Returns a thread's ephemerides, which combine those of its reports that aren't ruled out.
 pub fn ephemerides_of(signal: [Report], no_dips: [NoDip]) -> List<Ephemeris> {
   proved require signal.all_distinct(report => report.id)
-  claim share_out(result, standing(signal, no_dips))
+  claim use_each_once(result, standing(signal, no_dips))
   claim every each in result { each.is_sound() }
 
   combine(signal.filter(report => rulings.first(report.content.prediction(), no_dips) is none))
@@ -54,7 +54,7 @@ pub fn ephemerides_of(signal: [Report], no_dips: [NoDip]) -> List<Ephemeris> {
 // Returns the ephemerides in the order of their ids.
 fn combine(reports: [Report]) -> List<Ephemeris> {
   proved require reports.all_distinct(report => report.id)
-  claim share_out(result, reports)
+  claim use_each_once(result, reports)
   claim every each in result { each.is_sound() }
 
   var found = List<Ephemeris>(), rest = anchors.sharpest_first(reports)

@@ -106,7 +106,7 @@ fn views_of(
   proved require signal.all_distinct(report => report.id)
   spec all = combining.ephemerides_of(signal, no_dips)
   claim every shown in result { shown.star == star and signal.first()?.id == shown.thread }
-  claim combining.share_out(all, combining.standing(signal, no_dips))
+  claim combining.use_each_once(all, combining.standing(signal, no_dips))
   claim result.size == all.size and every at in 0..all.size {
     all[at].is_sound() and result[at].shows(all[at], no_dips, dates)
   }

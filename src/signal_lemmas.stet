@@ -56,11 +56,6 @@ proof fn one_chain_takes_all(signal: [Report], chain: [Report], rest: [Report]) 
 
 proof fn nothing_is_shared_twice(signals: [List<Report>], reports: [Report]) {
   require posts.are_oldest_first(reports) and share_out(signals, reports)
-  claim every signal in signals {
-    every report in signal { reports.has(report) }
-  }
-
-  claim every report in reports { are_together(signals, report, report) }
   claim every later in 0..signals.size {
     every earlier in 0..later {
       every report in signals[later] { not signals[earlier].has(report) }
@@ -116,6 +111,7 @@ proof fn sorting_keeps_the_rule(
     every report in signal { reports.has(report) }
   }
 
+  same_reports_are_shared_out(sorted, reports)
   nothing_is_shared_twice(sorted, reports)
 }
 
@@ -163,6 +159,7 @@ proof fn sharper_report_is_with_the_first(
   claim are_together(signals, order[at], order[0])
   decreases at
 
+  same_reports_are_shared_out(signals, those)
   nothing_is_shared_twice(signals, those)
   prove every earlier in 0..at {
     if rests_on(order[at], order[earlier], these) { are_together(signals, order[at], order[0]) }
@@ -188,6 +185,7 @@ proof fn sharper_reports_stay_together(
   claim if are_together(ours, a, b) { are_together(theirs, a, b) }
 
   same_reports_are_shared_out(ours, these)
+  same_reports_are_shared_out(theirs, those)
   nothing_is_shared_twice(theirs, those)
   prove every order: List<Report> {
     if is_built_up(order, these)
