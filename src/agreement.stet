@@ -116,11 +116,13 @@ proof fn explained_gap_is_reached(beat: Beat, count: Int, a: Rhythm, b: Rhythm, 
     cases ratio.second
   }
 
+  // Once the ratio is known, scaling by it is linear.
   prove gap.low * beat.parts <= count * length <= gap.high * beat.parts by {
     cases ratio.first
     cases ratio.second
   }
 
+  // A beat that fits exactly lies between the whole bounds, so those reach the gap too.
   fraction_reaches(length, beat.parts, count, allowed, gap)
 }
 

@@ -76,6 +76,7 @@ proof fn a_planet_has_the_one_place(fit: Fit, rhythm: Rhythm, dip: Dip, periods:
       periods.has(planet.exact_period()) and dip.is_of(planet)
     }
   } by {
+    // There's just one place, so the planet's dip is at that one.
     prove every orbit: Orbit {
       if planet.fits_at(orbit, rhythm.prediction()) { orbit.number == dip.cycle }
     }

@@ -84,5 +84,4 @@ pub proof fn each_window_holds_its_dip(
   prove (window.start.units + half) * planet.parts
     <= time
     <= (window.end.units - half) * planet.parts
-  prove length * planet.parts <= 2 * half * planet.parts
 }

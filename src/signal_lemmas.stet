@@ -185,7 +185,6 @@ proof fn sharper_reports_stay_together(
   claim if are_together(ours, a, b) { are_together(theirs, a, b) }
 
   same_reports_are_shared_out(ours, these)
-  same_reports_are_shared_out(theirs, those)
   nothing_is_shared_twice(theirs, those)
   prove every order: List<Report> {
     if is_built_up(order, these)

@@ -156,6 +156,7 @@ fn gather(reports: [Report]) -> List<List<Report>> {
   ranked = anchors.sharpest_first(reports)
   var signals = firm_signals(reports)
   for at, report in ranked {
+    // Placing a rough report leaves each signal connected, and built by the rule.
     invariant every signal in signals {
       not signal.is_empty() and is_connected(signal) and is_built_up(signal, reports)
     }

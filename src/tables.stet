@@ -10,11 +10,5 @@ pub fn remove_all<K: store.SavedKey, V: Copy + Owned + Equal, By: store.Indexes<
     table.row(key) == if keys.has(key) { none } else { (old table).row(key) }
   }
 
-  for done, each in keys {
-    invariant every key: K {
-      table.row(key) == if keys[..done].has(key) { none } else { (old table).row(key) }
-    }
-
-    table.remove(each)
-  }
+  for each in keys { table.remove(each) }
 }
